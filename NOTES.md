@@ -1,0 +1,21 @@
+# Notes
+
+## Open questions about the spec
+- **What state is a domain in before the trace first mentions it?** The spec doesn't say, and a
+  guess could invent or hide a violation. That time is reported as `(unknown)`. It counts toward the
+  domain's total, and is never part of a violation.
+- **When does a trace end?** At its last timestamp. A closing line `TIME end` gives the last states
+  some time to run.
+- **Is a grandchild a child?** No: a domain is only compared with its own parent. An active domain
+  under a sleeping grandparent still shows up, as a violation by one of the two pairs between them,
+  provided that the state of the domain in the middle is known.
+
+## Rules that must always hold
+1. A moment is called a violation exactly when a child is at depth zero and its parent's depth is
+   above zero.
+2. Each domain's residency times, in whole microseconds, add up to exactly the trace's duration.
+3. Every microsecond is credited to the state that the domain was really in.
+4. Rows are in tree order, with every parent above its children.
+5. A deeper state is never shaded lighter than a shallower one.
+6. No violation is too brief to see in the picture.
+7. A mistake in the input is refused, and never turned into a plausible report.
