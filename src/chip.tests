@@ -1,0 +1,54 @@
+fn with_domains(domains: Str) -> Chip { parse("[states]\non 0\n[domains]\n{domains}") }
+
+fn parents(chip: Chip) -> List<Int> { chip.domains.map(domain => domain.parent else -1) }
+
+fn refusal(file: Str) -> Text {
+  _ = parse(file) catch e { return "{e.line_number else 0}: {e.message}" }
+  "accepted"
+}
+
+test "states are sorted by depth, and ties keep their order" {
+  chip = parse("[domains]\nsoc\n[states]\noff 9\nrun 0\nidle 1\nboost 0\n")
+  expect chip.states.map(state => "{state.name}={state.depth}").join(" ")
+    == "run=0 boost=0 idle=1 off=9"
+}
+
+test "indentation gives each domain its parent" {
+  chip = with_domains("soc\n  cpu\n      core0\n      core1\n  gpu\n   shader\nradio\n\tphy")
+  expect parents(chip) == [-1, 0, 1, 1, 0, 4, -1, 6]
+  expect chip.domains.map(domain => Int(domain.level)) == [0, 1, 2, 2, 1, 2, 0, 1]
+  expect parents(with_domains("  soc\n    cpu\n  radio")) == [-1, 0, -1]
+}
+
+test "comments, blank lines, CR LF and a byte-order mark are ignored" {
+  chip =
+    parse("\u{feff}# rev B\r\n[states]\r\non 0 # awake\r\n\r\n[domains]\r\nsoc\r\n #\r\n cpu\r\n")
+  expect chip == with_domains("soc\n cpu")
+}
+
+test "a parent is the nearest row above that's indented less" (steps: List<u8>) {
+  var levels: List<Int> = [0]
+  for step in steps { levels.push(Int(step) % (levels[levels.size - 1] + 2)) }
+  var text = "", expected = List<Int>()
+  for row, level in levels {
+    text.add(" ".repeat(level) + "d{row}\n")
+    expected.push(levels[..row].find_last_where(above => above < level) else -1)
+  }
+
+  expect parents(with_domains(text)) == expected
+}
+
+test "each mistake is refused with its line" {
+  expect refusal("on 0") == "1: expected [states] or [domains]"
+  expect refusal("[states]\non") == "2: expected a state's name and its depth"
+  expect refusal("[states]\non -1") == "2: '-1' isn't a depth, which is a whole number from 0 up"
+  expect refusal("[states]\non 0\non 1") == "3: 'on' is listed twice"
+  expect refusal("[domains]\nsoc\n cpu\n  soc") == "4: 'soc' is listed twice"
+  expect refusal("[domains]\nbig core") == "2: expected one domain's name"
+  expect refusal("[domains]\na{each("\u{1b}", "\u{ffff}", "\u{202e}")}")
+    == "2: this name has a character that can't be printed"
+  expect refusal("[domains]\nsoc\n    cpu\n{each("  ", "\t", "\t\t\t\t\t")}gpu")
+    == "4: 'gpu' doesn't line up with any domain that it could be beside"
+  expect refusal("") == "0: it lists no states"
+  expect refusal("[states]\non 0") == "0: it lists no domains"
+}
