@@ -1,0 +1,78 @@
+// One domain's history, and how long it spent in each state.
+
+// A timestamp, in microseconds.
+pub type Time = Int where it >= 0
+
+// It includes `from`, but not `to`.
+pub data Interval { from: Time, to: Time } where from < to
+
+pub fn Interval.length(self) -> Int { @to - @from }
+
+pub spec fn covers(interval: Interval, time: Int) -> Bool { interval.from <= time < interval.to }
+
+// `state` is a position in the chip's states, or none if the trace hasn't given one yet.
+pub data Span { during: Interval, state: Size? }
+
+pub type Timeline {
+  pub readonly start: Time,
+  pub readonly end: Time,
+  pub readonly spans: List<Span>,
+}
+  // The spans fill the time from start to end, with no gap and no overlap.
+  claim every at, span in @spans { span.during.from == boundary(@start, @spans, at) }
+  claim @end == boundary(@start, @spans, @spans.size)
+  claim @spans.sum(span => span.during.to - span.during.from) == @end - @start
+
+// Where the first `count` spans end.
+pub spec fn boundary(start: Int, spans: [Span], count: Int) -> Int {
+  if 0 < count <= spans.size { spans[count - 1].during.to } else { start }
+}
+
+pub fn Timeline.new(start: Time) -> Timeline { Timeline { start, end: start, spans: [] } }
+
+// Records that the domain was in `state` from the timeline's end until `until`.
+pub fn Timeline.extend(edit self, until: Time, state: Size?) {
+  require until >= @end
+  claim @start == old @start and @end == until
+  claim every wanted: Size? {
+    time_in(@spans, wanted)
+      == time_in(old @spans, wanted) + if wanted == state { until - old @end } else { 0 }
+  }
+
+  if until == @end { return }
+  var from = @end
+  if @spans.last() is some(last) and last.state == state {
+    from = last.during.from
+    _ = @spans.pop()
+  }
+
+  @spans.push(Span { during: Interval { from, to: until }, state })
+  @end = until
+}
+
+pub spec fn time_in(spans: [Span], state: Size?) -> Int {
+  spans.sum(span => if span.state == state { span.during.to - span.during.from } else { 0 })
+}
+
+// Microseconds in each of the chip's states, and before the domain's state was known.
+pub data Residency { by_state: List<Int>, unknown: Int }
+
+pub fn Residency.total(self) -> Int { @by_state.sum() + @unknown }
+
+pub fn residency(spans: [Span], state_count: Size) -> Residency {
+  claim result.by_state.size == state_count
+  claim every state in 0..state_count { result.by_state[state] == time_in(spans, state) }
+  claim result.unknown == time_in(spans, none)
+  claim result.by_state.sum() + result.unknown
+    == spans.sum(span => span.during.to - span.during.from)
+
+  var by_state = List.filled(state_count, 0), unknown = 0
+  for span in spans {
+    match span.state {
+      some(state) => by_state[state] += span.during.length()
+      none => unknown += span.during.length()
+    }
+  }
+
+  Residency { by_state, unknown }
+}
