@@ -1,0 +1,24 @@
+// Inputs that the tests of several modules share.
+import ./chip
+import ./trace { Reader, Trace }
+
+// Two of its states are active, and its depths aren't consecutive.
+pub const small_chip = """
+  [states]
+  on    0
+  boost 0
+  nap   1
+  off   7
+
+  [domains]
+  soc
+    cpu
+      core
+    gpu
+  """
+
+pub fn read_trace(text: Str, chip_file: Str = small_chip) -> Trace {
+  var reader = Reader(chip.parse(chip_file))
+  for line in text.lines() { reader.add_line(line) }
+  reader.finish()
+}
