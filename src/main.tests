@@ -28,7 +28,7 @@ fn refused(exit_code: Int, message: Str) -> CommandResult {
   CommandResult { exit_code, stderr: "residency: {message}\n" }
 }
 
-test "it prints each domain's residency in every state" with scenarios {
+test "it prints each domain's residency in every state, and the violations" with scenarios {
   stdout = """
     Residency in microseconds, from 100 to 1100
 
@@ -37,6 +37,11 @@ test "it prints each domain's residency in every state" with scenarios {
       cpu     300      0  700     0     1000
         core    0    350    0   650     1000
       gpu       0      0    0  1000     1000
+
+    Violations, where a parent slept while its child was active
+
+    parent  child  count  total     first   longest
+    cpu     core       1     50  400..450  400..450
 
     """
   with_tool(() => { expect residency() == CommandResult { stdout } })
@@ -115,6 +120,49 @@ fn model_time_in(changes: [Change], domain: ModelDomain, state: ModelState?) -> 
   count
 }
 
+// Returns each run of violating microseconds, as its start and its end.
+fn model_violations(changes: [Change], child: ModelDomain) -> List<(Int, Int)> {
+  parent = ModelDomain.from_name(child.parent) else return []
+  var runs = List<(Int, Int)>()
+  for moment in model_start..model_end(changes) {
+    below = state_at(changes, child, moment) else continue
+    above = state_at(changes, parent, moment) else continue
+    if below.depth != 0 or above.depth == 0 { continue }
+    if runs.last() is some((_, end)) and end == moment {
+      runs[runs.size - 1].1 += 1
+    } else {
+      runs.push((moment, moment + 1))
+    }
+  }
+
+  runs
+}
+
+fn model_violation_lines(changes: [Change]) -> List<Text> {
+  var expected = List<Text>()
+  for child in ModelDomain.all {
+    runs = model_violations(changes, child)
+    first = runs.first() else continue
+    var longest = first, total = 0
+    for (from, to) in runs {
+      total += to - from
+      if to - from > longest.1 - longest.0 { longest = (from, to) }
+    }
+
+    times = "{total} {first.0}..{first.1} {longest.0}..{longest.1}"
+    expected.push("{child.parent} {child.name} {runs.size} {times}")
+  }
+
+  if expected.is_empty() { return ["", "No violations"] }
+  headings: List<Text> = [
+    "",
+    "Violations, where a parent slept while its child was active",
+    "",
+    "parent child count total first longest",
+  ]
+  headings + expected
+}
+
 fn model_report(changes: [Change]) -> List<Text> {
   has_unknown = ModelDomain.all.any(domain => model_time_in(changes, domain, none) > 0)
   var expected: List<Text> = [
@@ -133,7 +181,7 @@ fn model_report(changes: [Change]) -> List<Text> {
     expected.push("{line} {model_end(changes) - model_start}")
   }
 
-  expected
+  expected + model_violation_lines(changes)
 }
 
 test "the report matches a slow model" (changes: List<Change>) with scenarios {

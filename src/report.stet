@@ -1,10 +1,13 @@
 // The text that the command prints.
 import unicode { Align }
 import ./trace { Trace }
+import ./violations
 
 pub fn text(recorded: Trace) -> Text {
   "Residency in microseconds, from {recorded.start} to {recorded.end}\n\n"
     + residency_table(recorded)
+    + "\n"
+    + violation_table(recorded)
 }
 
 // The last headings are in parentheses, to tell them from a state called "unknown" or "total".
@@ -28,6 +31,29 @@ fn residency_table(recorded: Trace) -> Text {
   }
 
   format_table(rows, name_columns: 1)
+}
+
+// There's a line for each pair of domains, since one bug can repeat a million times in a trace.
+fn violation_table(recorded: Trace) -> Text {
+  domains = recorded.chip.domains
+  var rows: List<List<Text>> = [["parent", "child", "count", "total", "first", "longest"]]
+  for row, domain in domains {
+    parent = domain.parent else continue
+    found = violations.of_child(recorded, row)
+    longest = found.max_by(interval => interval.length()) else continue
+    rows.push([
+      domains[parent].name,
+      domain.name,
+      "{found.size}",
+      "{found.sum(interval => interval.length())}",
+      "{found[0].from}..{found[0].to}",
+      "{longest.from}..{longest.to}",
+    ])
+  }
+
+  if rows.size == 1 { return "No violations\n" }
+  "Violations, where a parent slept while its child was active\n\n"
+    + format_table(rows, name_columns: 2)
 }
 
 // Aligns the names in the first columns to the left, and the numbers after them to the right.

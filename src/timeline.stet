@@ -21,6 +21,10 @@ pub type Timeline {
   // The spans fill the time from start to end, with no gap and no overlap.
   claim every at, span in @spans { span.during.from == boundary(@start, @spans, at) }
   claim @end == boundary(@start, @spans, @spans.size)
+  claim every later in 0..@spans.size {
+    every earlier in 0..later { @spans[earlier].during.to <= @spans[later].during.from }
+  }
+  claim every span in @spans { @start <= span.during.from and span.during.to <= @end }
   claim @spans.sum(span => span.during.to - span.during.from) == @end - @start
 
 // Where the first `count` spans end.

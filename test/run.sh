@@ -8,6 +8,7 @@ printf '0 soc on\n0 cpu on\n30 soc off\n40 cpu off\n100 end\n' > trace
 "$PROGRAM" chip trace > report
 grep -qx 'soc  *30  *70  *100' report
 grep -qx '  cpu  *40  *60  *100' report
+grep -qx 'soc  *cpu  *1  *10  *30..40  *30..40' report
 
 # The trace can come from a pipe.
 cat trace | "$PROGRAM" chip /dev/stdin | diff report -

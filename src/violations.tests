@@ -1,0 +1,35 @@
+import ./samples { read_trace }
+
+const cpu = 1
+const core = 2
+
+fn found(text: Str, row: Size) -> Text {
+  of_child(read_trace(text), row).map(interval => "{interval.from}..{interval.to}").join(" ")
+}
+
+test "a violation lasts while the child is active and the parent sleeps" {
+  expect found("0 soc on\n0 cpu on\n3 soc off\n5 cpu nap\n8 cpu on\n9 end", cpu) == "3..5 8..9"
+}
+
+test "a change of sleep state or of active state doesn't split a violation" {
+  expect found("0 soc nap\n0 cpu on\n2 soc off\n4 cpu boost\n6 soc on\n9 end", cpu) == "0..6"
+}
+
+test "a parent may sleep more deeply than a sleeping child" {
+  expect found("0 soc off\n0 cpu nap\n9 end", cpu) == ""
+}
+
+test "changes at the same time are no violation, in either order" {
+  changes =
+    each("4 soc off\n4 cpu off\n6 cpu on\n6 soc on", "4 cpu off\n4 soc off\n6 soc on\n6 cpu on")
+  expect found("0 soc on\n0 cpu on\n{changes}\n9 end", cpu) == ""
+}
+
+test "an unknown state is neither active nor asleep" {
+  expect found(each("0 soc off\n5 cpu on\n9 end", "0 cpu on\n5 soc off\n9 end"), cpu) == "5..9"
+}
+
+test "a domain is only compared with its own parent" {
+  text = "0 soc off\n0 cpu on\n0 core on\n4 cpu off\n9 end"
+  expect [found(text, 0), found(text, cpu), found(text, core)] == ["", "0..4", "4..9"]
+}
