@@ -1,0 +1,106 @@
+// Fits a trace of any length into a strip of a fixed number of pixel columns.
+import ./timeline { Interval, Span, Time }
+
+pub const strip_width = 1000
+
+// A span of at least this many columns is drawn on its own, and no mark is narrower.
+const legible_width = 2
+
+// The time that a strip stands for.
+pub data Scale { whole: Interval }
+
+pub fn Scale.column(self, time: Time) -> Int {
+  require @whole.from <= time <= @whole.to
+  claim 0 <= result <= strip_width
+
+  (time - @whole.from).mul_div(strip_width, @whole.length(), :floor)
+    else panic("it's a fraction of the width")
+}
+
+fn Scale.is_legible(self, during: Interval) -> Bool {
+  @column(during.to) - @column(during.from) >= legible_width
+}
+
+// Columns `left` up to `right` show spans `first` up to `end`, which is more than one span only
+// where they're too brief to draw side by side.
+pub data Block { left: Int, right: Int, first: Size, end: Size }
+
+// Divides a strip among a timeline's spans. A brief block borrows a column from the next one, so
+// that even a one-microsecond wakeup is seen.
+pub fn Scale.blocks(self, spans: [Span]) -> List<Block> {
+  var blocks = List<Block>(), left = 0, first = 0
+  for at, span in spans {
+    so_far = Interval { from: spans[first].during.from, to: span.during.to }
+    is_next_brief = spans.get(at + 1) is some(next) and not @is_legible(next.during)
+    if is_next_brief and not @is_legible(so_far) { continue }
+
+    right = max(@column(so_far.to), left + 1)
+    blocks.push(Block { left, right, first, end: at + 1 })
+    left = right
+    first = at + 1
+  }
+
+  blocks
+}
+
+// A warning mark, for `count` violations that are too close together to draw apart. It may reach
+// just past the strip's right edge.
+pub data Mark { left: Int, right: Int, during: Interval, count: Int }
+
+// `violations` have to be in order.
+pub fn Scale.marks(self, violations: [Interval]) -> List<Mark> {
+  claim every mark in result { mark.right - mark.left >= legible_width }
+  claim every violation in violations {
+    any mark in result {
+      mark.left <= @column(violation.from) and @column(violation.to) <= mark.right
+    }
+  }
+
+  var marks = List<Mark>()
+  for during in violations {
+    left = @column(during.from)
+    right = max(@column(during.to), left + legible_width)
+    if edit marks.last() is some(last) and last.left <= left <= last.right {
+      last.right = max(last.right, right)
+      last.during.to = during.to
+      last.count += 1
+    } else {
+      marks.push(Mark { left, right, during, count: 1 })
+    }
+  }
+
+  marks
+}
+
+// A labeled place on the time axis. The label is the time since the trace's start.
+pub data Tick { column: Int, label: Text }
+
+const most_tick_gaps = 10
+
+// Returns the smallest of 1, 2, 5, 10, 20, 50 and so on that doesn't crowd the axis.
+fn tick_step(duration: Int) -> Int {
+  var power = 1
+  loop {
+    for factor in [1, 2, 5] {
+      if duration / (factor * power) <= most_tick_gaps { return factor * power }
+    }
+
+    power *= 10
+  }
+}
+
+pub fn Scale.ticks(self) -> List<Tick> {
+  step = tick_step(@whole.length())
+  (unit, unit_name) = if step >= 1_000_000 {
+    (1_000_000, "s")
+  } else if step >= 1000 {
+    (1000, "ms")
+  } else {
+    (1, "µs")
+  }
+
+  List.filled_by(@whole.length() / step + 1, count => {
+    elapsed = count * step
+    Tick { column: @column(@whole.from + elapsed), label: "{elapsed / unit} {unit_name}" }
+  })
+}
