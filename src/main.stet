@@ -4,16 +4,18 @@ import io
 import system
 import ./chip
 import ./lines { Mistake }
+import ./picture
 import ./report
 import ./trace { Trace }
 
-// Prints how long each of a chip's power domains spent in each state.
+// Prints how long each of a chip's power domains spent in each state, and draws them as an SVG.
 data Options {
   chip: cli.File,   // the [states] with their depths, and an indented tree of [domains]
   trace: cli.File,  // a line TIME DOMAIN STATE for each change, and optionally TIME end
+  out: cli.File,    // where to save the picture
 }
 
-Options is cli.Cli { chip as "CHIP", trace as "TRACE" }
+Options is cli.Cli { chip as "CHIP", trace as "TRACE", out as "-o --out SVG" }
 
 data Failure { exit_code: u8, message: Text }
 
@@ -33,9 +35,25 @@ fn read_trace(chip_file: Path, trace_file: Path) -> Trace {
   }
 }
 
+fn refuse_to_overwrite(input: Path, out: Path) {
+  if io.is_same_file(input, out) {
+    fail Failure { exit_code: 2, message: "{out}: the picture would overwrite an input" }
+  }
+}
+
 fn run(options: Options) {
-  recorded = read_trace(options.chip.path(), options.trace.path()) catch io.Error(e) {
+  out = options.out.path()
+  recorded = {
+    refuse_to_overwrite(options.chip.path(), out)
+    refuse_to_overwrite(options.trace.path(), out)
+    read_trace(options.chip.path(), options.trace.path())
+  } catch io.Error(e) {
     fail Failure { exit_code: 2, message: e.unquoted() }
+  }
+
+  // The picture comes first, so that it's still saved if the report is piped to `head`.
+  io.save_or_print(out, add => add(picture.svg(recorded))) catch e {
+    fail Failure { exit_code: 3, message: e.unquoted() }
   }
 
   io.with_stdout(add => add(report.text(recorded))) catch e {

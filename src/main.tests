@@ -1,5 +1,5 @@
 // These tests run the real main on a simulated machine.
-import server/scenarios { CommandResult, run_command, start_command, write_file }
+import server/scenarios { CommandResult, read_file, run_command, start_command, write_file }
 import ./samples { small_chip }
 
 const small_trace = """
@@ -22,7 +22,7 @@ fn with_tool(scene: fn()) {
   )
 }
 
-fn residency(files: Str = "chip trace") -> CommandResult { run_command(files) }
+fn residency(files: Str = "chip trace") -> CommandResult { run_command("{files} --out out.svg") }
 
 fn refused(exit_code: Int, message: Str) -> CommandResult {
   CommandResult { exit_code, stderr: "residency: {message}\n" }
@@ -56,14 +56,33 @@ test "bad input is named, and nothing is reported" with scenarios {
     expect residency("trace chip") == refused(1, "trace:1: expected [states] or [domains]")
     expect residency(each("x trace", "chip x")) == refused(2, "x: no such file or folder")
     expect residency("chip").exit_code == 2
+    expect read_file("out.svg") is none
+  })
+}
+
+test "it saves the picture" with scenarios {
+  with_tool(() => {
+    expect residency().exit_code == 0
+    expect read_file("out.svg") == picture.svg(samples.read_trace(small_trace))
+  })
+}
+
+test "the picture never overwrites an input, and a failure to save it is reported" with scenarios {
+  with_tool(() => {
+    input = each("chip", "./trace")
+    expect run_command("chip trace -o {input}")
+      == refused(2, "{input}: the picture would overwrite an input")
+    expect read_file("chip") == small_chip and read_file("trace") == small_trace
+    expect run_command("chip trace -o x/out.svg") == refused(3, "x/out.svg: no such file or folder")
   })
 }
 
 test "a reader that goes away ends the tool with 141" with scenarios {
   with_tool(() => {
-    process = start_command("chip trace")
+    process = start_command("chip trace --out out.svg")
     process.close_output()
     expect process.wait_for_exit(1m) == 141
+    expect read_file("out.svg") is not none
   })
 }
 

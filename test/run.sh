@@ -5,15 +5,16 @@ set -eu
 printf '[states]\non 0\noff 1\n[domains]\nsoc\n  cpu\n' > chip
 printf '0 soc on\n0 cpu on\n30 soc off\n40 cpu off\n100 end\n' > trace
 
-"$PROGRAM" chip trace > report
+"$PROGRAM" chip trace --out out.svg > report
 grep -qx 'soc  *30  *70  *100' report
 grep -qx '  cpu  *40  *60  *100' report
 grep -qx 'soc  *cpu  *1  *10  *30..40  *30..40' report
 
 # The trace can come from a pipe.
-cat trace | "$PROGRAM" chip /dev/stdin | diff report -
+cat trace | "$PROGRAM" chip /dev/stdin --out piped.svg | diff report -
+cmp out.svg piped.svg
 
 code=0
-"$PROGRAM" chip missing 2> error || code=$?
+"$PROGRAM" chip missing --out out.svg 2> error || code=$?
 test "$code" = 2
 grep -q 'no such file or folder' error

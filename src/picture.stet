@@ -1,0 +1,176 @@
+// Draws a trace as an SVG: a strip for each domain, under a time axis and above a legend.
+import markup
+import unicode
+import ./layout { Block, Scale, strip_width }
+import ./palette { Palette }
+import ./timeline { Interval }
+import ./trace { Trace }
+
+// Sizes are in pixels.
+const margin = 24
+const rows_top = 100
+const row_pitch = 44
+const strip_height = 28
+const level_indent = 18
+const legend_pitch = 24
+const character_width = 8  // of the monospace font, rounded up
+
+type Picture { recorded: read Trace, scale: Scale, colors: Palette }
+
+fn text_width(text: Str) -> Int { unicode.display_width(text) * character_width }
+
+fn row_top(row: Int) -> Int { rows_top + row * row_pitch }
+
+fn times(during: Interval) -> Text { "{during.from}..{during.to} µs" }
+
+pub fn svg(recorded: Trace) -> Text {
+  picture = Picture {
+    recorded,
+    scale: Scale { whole: Interval { from: recorded.start, to: recorded.end } },
+    colors: Palette(recorded.chip.states),
+  }
+
+  domains = recorded.chip.domains
+  var labels_width = 0
+  for domain in domains {
+    labels_width = max(labels_width, domain.level * level_indent + text_width(domain.name))
+  }
+
+  // The strips begin at x = 0, and the labels are to the left of that.
+  labels_left = -labels_width - margin
+  rows = List.filled_by(domains.size, row => picture.row(row, labels_left))
+  (legend, legend_height) = picture.legend()
+  legend_top = row_top(domains.size) + 8
+  left = labels_left - margin
+  width = strip_width + 3 * margin - left
+  height = legend_top + legend_height + margin / 2
+  document: Html = """
+    <svg xmlns="http://www.w3.org/2000/svg" width="{width}" height="{height}" viewBox="{left} 0 {width} {height}" font-family="monospace" font-size="13" fill="#1d2433" shape-rendering="crispEdges">
+    <pattern id="unknown" width="6" height="6" patternUnits="userSpaceOnUse"><rect width="6" height="6" fill="#ffffff"/><rect x="2" y="2" width="2" height="2" fill="#b4b9c2"/></pattern>
+    <rect x="{left}" width="{width}" height="{height}" fill="#ffffff"/>
+    <text x="{labels_left}" y="34" font-size="18" font-weight="bold">Power domain residency</text>
+    <text x="{labels_left}" y="54" fill="#5b6474">{recorded.duration().with_commas()} µs in all. The axis counts from timestamp {recorded.start}.</text>
+    {picture.axis()}{rows}<g transform="translate(0 {legend_top})">
+    {legend}</g>
+    </svg>
+
+    """
+  document.xml()
+}
+
+fn Picture.axis(self) -> List<Html> {
+  height = @recorded.timelines.size * row_pitch + 2
+  var parts = List<Html>()
+  for tick in @scale.ticks() {
+    parts.push("""
+      <rect x="{tick.column}" y="{rows_top - 12}" width="1" height="{height}" fill="#ccd1d9"/><text x="{tick.column}" y="{rows_top - 18}" font-size="11" text-anchor="middle" fill="#5b6474">{tick.label}</text>
+
+      """)
+  }
+
+  parts
+}
+
+fn Picture.row(self, row: Size, labels_left: Int) -> Html {
+  domain = @recorded.chip.domains[row]
+  label_x = labels_left + domain.level * level_indent
+  middle = strip_height / 2
+  var parts = List<Html>()
+  if domain.parent is some(parent) {
+    // An elbow leads down from the parent's name.
+    x = label_x - level_indent + 4
+    top = row_top(parent) - row_top(row) + middle + 10
+    parts.push("""
+      <polyline points="{x},{top} {x},{middle} {label_x - 4},{middle}" fill="none" stroke="#9aa2b1"/>
+
+      """)
+  }
+
+  for block in @scale.blocks(@recorded.timelines[row].spans) { parts.append(@block(row, block)) }
+
+  """
+    <g class="row" transform="translate(0 {row_top(row)})">
+    <text x="{label_x}" y="{middle + 4}">{domain.name}</text>
+    {parts}</g>
+
+    """
+}
+
+// How long a block spent in one state, or in none that's known.
+data Share { state: Size?, time: Int }
+
+// Stacks a block's states with the shallowest on top, each as tall as its share of the time. An
+// average of their shades would pass for a state that the domain was never in.
+fn Picture.block(self, row: Size, block: Block) -> List<Html> {
+  spans = @recorded.timelines[row].spans[block.first..block.end]
+  during = Interval { from: spans[0].during.from, to: spans[spans.size - 1].during.to }
+  residency = timeline.residency(spans, @recorded.chip.states.size)
+  var shares = List<Share>()
+  if residency.unknown > 0 { shares.push(Share { state: none, time: residency.unknown }) }
+  for state, time in residency.by_state {
+    if time > 0 { shares.push(Share { state, time }) }
+  }
+
+  // Each state gets a pixel first, if there's room, so that brief wakeups don't vanish.
+  least = F64(min(shares.size, strip_height)) / F64(shares.size)
+  spare = F64(max(strip_height - shares.size, 0))
+  var bands = List<Html>(), y = 0.0
+  for share in shares {
+    height = least + spare * F64(share.time) / F64(during.length())
+    tip = "{@state_name(share.state)} for {share.time} µs in {times(during)}"
+    bands.push("""
+      <rect x="{block.left}" y="{pixels(y)}" width="{block.right - block.left}" height="{pixels(height)}" fill="{@fill(share.state)}"><title>{tip}</title></rect>
+
+      """)
+    y += height
+  }
+
+  bands
+}
+
+fn pixels(length: F64) -> Text { length.to_fixed(2).trim_suffix(".00") }
+
+fn Picture.state_name(self, state: Size?) -> Text {
+  if state is some(known) { @recorded.chip.states[known].name } else { "(unknown)" }
+}
+
+fn Picture.fill(self, state: Size?) -> Text {
+  known = state else return "url(#unknown)"
+  @colors.shade(@recorded.chip.states[known].depth).css()
+}
+
+data Key { fill: Text, label: Text }
+
+fn Picture.keys(self) -> List<Key> {
+  var keys = List<Key>()
+  for position, state in @recorded.chip.states {
+    meaning = if state.depth == 0 { "active" } else { "depth {state.depth}" }
+    keys.push(Key { fill: @fill(position), label: "{state.name} ({meaning})" })
+  }
+
+  if @recorded.timelines.any(history => history.spans[0].state is none) {
+    keys.push(Key { fill: @fill(none), label: @state_name(none) })
+  }
+
+  keys
+}
+
+// Returns the legend, which wraps to the width of the strips, and its height.
+fn Picture.legend(self) -> (List<Html>, Int) {
+  var parts = List<Html>(), x = 0, y = 0
+  for key in @keys() {
+    width = 20 + text_width(key.label)
+    if x > 0 and x + width > strip_width {
+      x = 0
+      y += legend_pitch
+    }
+
+    parts.push("""
+      <rect x="{x}" y="{y}" width="14" height="14" fill="{key.fill}"/><text x="{x + 20}" y="{y + 12}">{key.label}</text>
+
+      """)
+    x += width + margin
+  }
+
+  (parts, y + legend_pitch)
+}

@@ -1,0 +1,86 @@
+// These tests read the SVG back, and look at what's in each row.
+import html
+import ./samples { read_trace }
+
+data Rect { x: F64, y: F64, width: F64, height: F64, fill: Text, tip: Text = "" }
+data Row { top: Int, label: Text = "", rects: List<Rect> = [] }
+
+fn number(tag: html.Tag, name: Str) -> F64 { tag.get(name)?.to_float() else panic("no {name}") }
+
+fn rows_in(source: Str) -> List<Row> {
+  var rows = List<Row>(), is_in_row = false, element = ""
+  for token in html.tokens(source) {
+    if token is :start(tag) and tag.get("class") == "row" {
+      place = tag.get("transform") else panic("a row has no place")
+      top = place.trim_prefix("translate(0 ").trim_suffix(")").to_int() else panic("{place}")
+      rows.push(Row { top })
+      is_in_row = true
+    }
+
+    if not is_in_row { continue }
+    edit row = rows[rows.size - 1]
+    match token {
+      :start(tag) => {
+        element = tag.name
+        if element == "rect" {
+          row.rects.push(Rect {
+            x: number(tag, "x"),
+            y: number(tag, "y"),
+            width: number(tag, "width"),
+            height: number(tag, "height"),
+            fill: tag.get("fill") else panic("no fill"),
+          })
+        }
+      }
+      :text(text) if element == "text" => row.label += text
+      :text(text) if element == "title" => row.rects[row.rects.size - 1].tip += text
+      :end(name) => {
+        element = ""
+        is_in_row = name != "g"
+      }
+      else => {}
+    }
+  }
+
+  rows
+}
+
+fn drawn(text: Str) -> List<Row> { rows_in(svg(read_trace(text))) }
+
+const active = "#dcf0cf"
+const napping = "#4a9db0"
+const off = "#131f4a"
+
+test "there's a row for each domain, from the top down in tree order" {
+  rows = drawn("0 gpu on\n0 core on\n9 end")
+  expect rows.map(row => row.label).join(" ") == "soc cpu core gpu"
+  for at in 1..rows.size { expect rows[at].top >= rows[at - 1].top + strip_height }
+}
+
+test "each span has its place, its shade and its exact times" {
+  rects = drawn("100 soc on\n110 gpu boost\n125 gpu off\n175 gpu nap\n200 end")[3].rects
+  expect rects.map(rect => "{rect.x}+{rect.width} {rect.fill} {rect.tip}").join("\n") == """
+    0+100 url(#unknown) (unknown) for 10 µs in 100..110 µs
+    100+150 {active} boost for 15 µs in 110..125 µs
+    250+500 {off} off for 50 µs in 125..175 µs
+    750+250 {napping} nap for 25 µs in 175..200 µs
+    """
+  expect rects.all(rect => rect.y == 0 and rect.height == 28)
+}
+
+test "spans that share a column are stacked by their share of its time" {
+  rects = drawn(
+    "0 soc nap\n500000 soc off\n500024 soc on\n500025 soc off\n500026 soc nap\n1000000 end"
+  )[0].rects
+  expect rects[1..3]
+      .map(rect => "{rect.x},{rect.y} {rect.width}x{rect.height} {rect.fill}")
+      .join(" ")
+    == "500,0 1x2 {active} 500,2 1x26 {off}"
+}
+
+test "names can't break the markup" {
+  name = "</text><b>&\"é"
+  source = svg(read_trace("0 {name} {name}\n1 end", "[states]\n{name} 0\n[domains]\n{name}"))
+  expect not source.contains("<b>")
+  expect rows_in(source)[0].label == name
+}
