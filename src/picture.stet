@@ -1,21 +1,24 @@
 // Draws a trace as an SVG: a strip for each domain, under a time axis and above a legend.
 import markup
 import unicode
-import ./layout { Block, Scale, strip_width }
+import ./layout { Block, Mark, Scale, strip_width }
 import ./palette { Palette }
 import ./timeline { Interval }
 import ./trace { Trace }
+import ./violations
 
 // Sizes are in pixels.
 const margin = 24
 const rows_top = 100
-const row_pitch = 44
+const row_pitch = 46
 const strip_height = 28
+const bar_height = 6
 const level_indent = 18
 const legend_pitch = 24
 const character_width = 8  // of the monospace font, rounded up
 
-type Picture { recorded: read Trace, scale: Scale, colors: Palette }
+// `marks` has each row's violations against its parent.
+type Picture { recorded: read Trace, scale: Scale, colors: Palette, marks: List<List<Mark>> }
 
 fn text_width(text: Str) -> Int { unicode.display_width(text) * character_width }
 
@@ -24,13 +27,10 @@ fn row_top(row: Int) -> Int { rows_top + row * row_pitch }
 fn times(during: Interval) -> Text { "{during.from}..{during.to} µs" }
 
 pub fn svg(recorded: Trace) -> Text {
-  picture = Picture {
-    recorded,
-    scale: Scale { whole: Interval { from: recorded.start, to: recorded.end } },
-    colors: Palette(recorded.chip.states),
-  }
-
   domains = recorded.chip.domains
+  scale = Scale { whole: Interval { from: recorded.start, to: recorded.end } }
+  marks = List.filled_by(domains.size, row => scale.marks(violations.of_child(recorded, row)))
+  picture = Picture { recorded, scale, colors: Palette(recorded.chip.states), marks }
   var labels_width = 0
   for domain in domains {
     labels_width = max(labels_width, domain.level * level_indent + text_width(domain.name))
@@ -47,6 +47,7 @@ pub fn svg(recorded: Trace) -> Text {
   document: Html = """
     <svg xmlns="http://www.w3.org/2000/svg" width="{width}" height="{height}" viewBox="{left} 0 {width} {height}" font-family="monospace" font-size="13" fill="#1d2433" shape-rendering="crispEdges">
     <pattern id="unknown" width="6" height="6" patternUnits="userSpaceOnUse"><rect width="6" height="6" fill="#ffffff"/><rect x="2" y="2" width="2" height="2" fill="#b4b9c2"/></pattern>
+    <pattern id="stripes" width="8" height="8" patternUnits="userSpaceOnUse" patternTransform="rotate(45)"><rect width="4" height="8" fill="{palette.warning.css()}" shape-rendering="auto"/></pattern>
     <rect x="{left}" width="{width}" height="{height}" fill="#ffffff"/>
     <text x="{labels_left}" y="34" font-size="18" font-weight="bold">Power domain residency</text>
     <text x="{labels_left}" y="54" fill="#5b6474">{recorded.duration().with_commas()} µs in all. The axis counts from timestamp {recorded.start}.</text>
@@ -87,6 +88,7 @@ fn Picture.row(self, row: Size, labels_left: Int) -> Html {
   }
 
   for block in @scale.blocks(@recorded.timelines[row].spans) { parts.append(@block(row, block)) }
+  parts.append(@warnings(row))
 
   """
     <g class="row" transform="translate(0 {row_top(row)})">
@@ -128,6 +130,39 @@ fn Picture.block(self, row: Size, block: Block) -> List<Html> {
   bands
 }
 
+// A sleeping parent is striped, so that its shade shows through, and has a bar below it. The
+// active child has a paler bar above it.
+fn Picture.warnings(self, row: Size) -> List<Html> {
+  var parts = List<Html>()
+  for mark in @marks[row] {
+    parts.push("""
+      <rect x="{mark.left}" y="{-bar_height}" width="{mark.right - mark.left}" height="{bar_height}" fill="{palette.warning_tint.css()}"><title>{@describe(mark, row)}</title></rect>
+
+      """)
+  }
+
+  for child, domain in @recorded.chip.domains {
+    if domain.parent != row { continue }
+    for mark in @marks[child] {
+      width = mark.right - mark.left
+      parts.push("""
+        <rect x="{mark.left}" y="0" width="{width}" height="{strip_height}" fill="url(#stripes)" pointer-events="none"/>
+        <rect x="{mark.left}" y="{strip_height}" width="{width}" height="{bar_height}" fill="{palette.warning.css()}"><title>{@describe(mark, child)}</title></rect>
+
+        """)
+    }
+  }
+
+  parts
+}
+
+fn Picture.describe(self, mark: Mark, child: Size) -> Text {
+  domains = @recorded.chip.domains
+  parent = domains[child].parent else panic("only a domain with a parent has violations")
+  "{mark.count.with_noun("violation", "violations")} in {times(mark.during)}: "
+    + "{domains[parent].name} asleep, {domains[child].name} active"
+}
+
 fn pixels(length: F64) -> Text { length.to_fixed(2).trim_suffix(".00") }
 
 fn Picture.state_name(self, state: Size?) -> Text {
@@ -150,6 +185,11 @@ fn Picture.keys(self) -> List<Key> {
 
   if @recorded.timelines.any(history => history.spans[0].state is none) {
     keys.push(Key { fill: @fill(none), label: @state_name(none) })
+  }
+
+  if @marks.any(marks => not marks.is_empty()) {
+    keys.push(Key { fill: palette.warning.css(), label: "violation: sleeping parent" })
+    keys.push(Key { fill: palette.warning_tint.css(), label: "violation: active child" })
   }
 
   keys

@@ -84,3 +84,57 @@ test "names can't break the markup" {
   expect not source.contains("<b>")
   expect rows_in(source)[0].label == name
 }
+
+fn filled(row: Row, color: palette.Color) -> List<Rect> {
+  row.rects.filter(rect => rect.fill == color.css())
+}
+
+test "a one-microsecond violation in an hour is marked on the parent and on the child" {
+  rows = drawn("0 soc on\n0 gpu on\n1800000000 soc off\n1800000001 gpu off\n3600000000 end")
+  tip = "1 violation in 1800000000..1800000001 µs: soc asleep, gpu active"
+  expect filled(rows[0], palette.warning)
+    == [Rect { x: 500, y: 28, width: 2, height: 6, fill: "#f03214", tip }]
+  expect filled(rows[3], palette.warning_tint)
+      .map(rect => "{rect.x}+{rect.width} {rect.tip}")
+      .join("")
+    == "500+2 {tip}"
+  expect rows[1].rects.size == 1 and rows[2].rects.size == 1
+}
+
+table Sample | shade: Str {
+  on         | active
+  nap        | napping
+  off        | off
+}
+
+fn has_column(rect: Rect, column: Int) -> Bool { rect.x <= F64(column) < rect.x + rect.width }
+
+// Ten moments, of 100 columns each. The rows are soc, cpu, core and gpu.
+test "shades and warnings are where the spec puts them, and nowhere else" (
+  moments: [[Sample; 4]; 10],
+) {
+  names = ["soc", "cpu", "core", "gpu"]
+  pairs = [(0, 1), (1, 2), (0, 3)]
+  var text = ""
+  for time, states in moments {
+    for at, state in states { text.add("{time} {names[at]} {state.name}\n") }
+  }
+
+  for at, row in drawn(text + "10 end") {
+    for time, states in moments {
+      broken = pairs.filter(((parent, child)) => states[child] == :on and states[parent] != :on)
+      var expected: Set<Text> = Set()
+      expected.add(states[at].shade)
+      if broken.any(pair => pair.0 == at) {
+        expected.add("url(#stripes)")
+        expected.add(palette.warning.css())
+      }
+
+      if broken.any(pair => pair.1 == at) { expected.add(palette.warning_tint.css()) }
+      for column in [time * 100, time * 100 + 99] {
+        expect Set.of(row.rects.filter(rect => has_column(rect, column)).map(rect => rect.fill))
+          == expected
+      }
+    }
+  }
+}
