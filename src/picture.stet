@@ -113,18 +113,21 @@ fn Picture.block(self, row: Size, block: Block) -> List<Html> {
     if time > 0 { shares.push(Share { state, time }) }
   }
 
-  // Each state gets a pixel first, if there's room, so that brief wakeups don't vanish.
-  least = F64(min(shares.size, strip_height)) / F64(shares.size)
-  spare = F64(max(strip_height - shares.size, 0))
-  var bands = List<Html>(), y = 0.0
-  for share in shares {
-    height = least + spare * F64(share.time) / F64(during.length())
+  // Each state gets a pixel first, if there's room, so that brief wakeups don't vanish. The edges
+  // are whole pixels, or the background would show between the bands.
+  reserved = min(shares.size, strip_height)
+  var bands = List<Html>(), top = 0, elapsed = 0
+  for at, share in shares {
+    elapsed += share.time
+    earned = elapsed.mul_div(strip_height - reserved, during.length(), :half_even)
+      else panic("it's a fraction of the height")
+    bottom = (at + 1) * reserved / shares.size + earned
     tip = "{@state_name(share.state)} for {share.time} µs in {times(during)}"
     bands.push("""
-      <rect x="{block.left}" y="{pixels(y)}" width="{block.right - block.left}" height="{pixels(height)}" fill="{@fill(share.state)}"><title>{tip}</title></rect>
+      <rect x="{block.left}" y="{top}" width="{block.right - block.left}" height="{bottom - top}" fill="{@fill(share.state)}"><title>{tip}</title></rect>
 
       """)
-    y += height
+    top = bottom
   }
 
   bands
@@ -162,8 +165,6 @@ fn Picture.describe(self, mark: Mark, child: Size) -> Text {
   "{mark.count.with_noun("violation", "violations")} in {times(mark.during)}: "
     + "{domains[parent].name} asleep, {domains[child].name} active"
 }
-
-fn pixels(length: F64) -> Text { length.to_fixed(2).trim_suffix(".00") }
 
 fn Picture.state_name(self, state: Size?) -> Text {
   if state is some(known) { @recorded.chip.states[known].name } else { "(unknown)" }

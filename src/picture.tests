@@ -78,6 +78,27 @@ test "spans that share a column are stacked by their share of its time" {
     == "500,0 1x2 {active} 500,2 1x26 {off}"
 }
 
+test "stacked states leave no gap, even if there are more of them than pixels" {
+  count = each(3, 27, 28, 29, 60)
+  var states = "[states]\n", text = ""
+  for depth in 0..count {
+    states.add("s{depth} {depth}\n")
+    text.add("{depth * depth} soc s{depth}\n")
+  }
+
+  text.add("{count * count} soc s0\n100000000 end")
+  rects = rows_in(svg(read_trace(text, states + "[domains]\nsoc")))[0].rects
+  expect rects.size == count + 1
+  var bottom = 0.0
+  for rect in rects[..count] {
+    expect rect.y == bottom and rect.y == rect.y.floor()
+    expect rect.height >= 1 or count > 28
+    bottom += rect.height
+  }
+
+  expect bottom == 28
+}
+
 test "names can't break the markup" {
   name = "</text><b>&\"é"
   source = svg(read_trace("0 {name} {name}\n1 end", "[states]\n{name} 0\n[domains]\n{name}"))
