@@ -153,10 +153,21 @@ fn Picture.warnings(self, row: Size) -> List<Html> {
         <rect x="{mark.left}" y="{strip_height}" width="{width}" height="{bar_height}" fill="{palette.warning.css()}"><title>{@describe(mark, child)}</title></rect>
 
         """)
+      if width < bar_height { parts.push(@pointer(mark, child)) }
     }
   }
 
   parts
+}
+
+// A triangle below the parent's strip, which draws the eye to a thin mark.
+fn Picture.pointer(self, mark: Mark, child: Size) -> Html {
+  x = (mark.left + mark.right) / 2
+  base = strip_height + 10
+  """
+    <polygon points="{x},{strip_height} {x + 6},{base} {x - 6},{base}" fill="{palette.warning.css()}" shape-rendering="auto"><title>{@describe(mark, child)}</title></polygon>
+
+    """
 }
 
 fn Picture.describe(self, mark: Mark, child: Size) -> Text {
@@ -189,8 +200,8 @@ fn Picture.keys(self) -> List<Key> {
   }
 
   if @marks.any(marks => not marks.is_empty()) {
-    keys.push(Key { fill: palette.warning.css(), label: "violation: sleeping parent" })
-    keys.push(Key { fill: palette.warning_tint.css(), label: "violation: active child" })
+    keys.push(Key { fill: palette.warning.css(), label: "violation (parent)" })
+    keys.push(Key { fill: palette.warning_tint.css(), label: "violation (child)" })
   }
 
   keys

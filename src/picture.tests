@@ -8,7 +8,7 @@ data Row { top: Int, label: Text = "", rects: List<Rect> = [] }
 fn number(tag: html.Tag, name: Str) -> F64 { tag.get(name)?.to_float() else panic("no {name}") }
 
 fn rows_in(source: Str) -> List<Row> {
-  var rows = List<Row>(), is_in_row = false, element = ""
+  var rows = List<Row>(), is_in_row = false, element = "", outer = ""
   for token in html.tokens(source) {
     if token is :start(tag) and tag.get("class") == "row" {
       place = tag.get("transform") else panic("a row has no place")
@@ -21,6 +21,7 @@ fn rows_in(source: Str) -> List<Row> {
     edit row = rows[rows.size - 1]
     match token {
       :start(tag) => {
+        outer = element
         element = tag.name
         if element == "rect" {
           row.rects.push(Rect {
@@ -33,7 +34,8 @@ fn rows_in(source: Str) -> List<Row> {
         }
       }
       :text(text) if element == "text" => row.label += text
-      :text(text) if element == "title" => row.rects[row.rects.size - 1].tip += text
+      :text(text) if element == "title" and outer == "rect" =>
+        row.rects[row.rects.size - 1].tip += text
       :end(name) => {
         element = ""
         is_in_row = name != "g"
@@ -120,6 +122,12 @@ test "a one-microsecond violation in an hour is marked on the parent and on the 
       .join("")
     == "500+2 {tip}"
   expect rows[1].rects.size == 1 and rows[2].rects.size == 1
+}
+
+test "only a thin mark gets a pointer" {
+  expect svg(read_trace("0 gpu on\n500 soc off\n501 soc on\n1000 end"))
+    .contains(`<polygon points="501,28 507,38 495,38"`)
+  expect not svg(read_trace("0 gpu on\n500 soc off\n1000 end")).contains("<polygon")
 }
 
 table Sample | shade: Str {
