@@ -212,3 +212,22 @@ test "the report matches a slow model" (changes: List<Change>) with scenarios {
       == model_report(changes)
   })
 }
+
+test "damaged input is reported or refused, and never crashes" (
+  is_chip: Bool,
+  position: u16,
+  new_byte: u8?,
+) with scenarios {
+  var input = copy (if is_chip { small_chip } else { small_trace }).bytes
+  index = Int(position) % input.size
+  if new_byte is some(byte) { input[index] = byte } else { input.truncate(index) }
+  with_tool(() => {
+    write_file(if is_chip { "chip" } else { "trace" }, input)
+    outcome = residency()
+    if read_file("out.svg") is none {
+      expect outcome.exit_code == 1 and outcome.stdout == "" and outcome.stderr.lines().size == 1
+    } else {
+      expect outcome.exit_code == 0 and outcome.stderr == ""
+    }
+  })
+}
