@@ -19,3 +19,20 @@
 5. A deeper state is never shaded lighter than a shallower one.
 6. No violation is too brief to see in the picture.
 7. A mistake in the input is refused, and never turned into a plausible report.
+
+## Other rules
+- Changes at one timestamp take effect together. A domain's last one holds, and a state that lasts
+  no time is neither drawn nor a violation.
+- An interval `A..B` includes A but not B. One violation runs on through a change from one sleep
+  state to another, or from one active state to another.
+- Timestamps and depths are from 0 to 2^63 - 1.
+- A trace is refused if its time goes backward, it covers no time, it goes on after `end`, or it
+  names a domain or a state that the chip lacks. Refused input leaves the picture's file untouched.
+- A chip needs a state and a domain, and may have several roots. Siblings keep the file's order.
+- A name is case-sensitive and printable, and can't be listed twice. Any domain may use any state.
+- States are listed from the shallowest to the deepest, and those of equal depth share a shade.
+  Shades are spaced by the order of the chip's depths, and not by their size.
+- The `(unknown)` column appears only if some domain has such time.
+- The picture's axis counts from the trace's start. Tooltips and the report use its own timestamps.
+- Violations that would touch in the picture share one mark, whose tooltip counts them.
+- `--out` is refused if it names one of the inputs.
