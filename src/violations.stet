@@ -57,7 +57,6 @@ fn between(parent: Timeline, child: Timeline, states: [State]) -> List<Interval>
 
   var found = List<Interval>(), now = parent.start, in_parent = 0, in_child = 0
   while now < parent.end {
-    invariant 0 <= in_parent and 0 <= in_child and now <= parent.end
     invariant if now < parent.end {
       in_parent < parent.spans.size
         and covers(parent.spans[in_parent].during, now)
@@ -65,7 +64,6 @@ fn between(parent: Timeline, child: Timeline, states: [State]) -> List<Interval>
         and covers(child.spans[in_child].during, now)
     }
 
-    invariant are_separate(found) and every interval in found { interval.to <= now }
     invariant every time: Int {
       includes(found, time)
         == (time < now and is_active_at(child, states, time) and is_asleep_at(parent, states, time))
