@@ -2,7 +2,7 @@
 // `TIME end`.
 import ./chip { Chip }
 import ./lines { Mistake, mistake }
-import ./timeline { Residency, Time, Timeline }
+import ./timeline { Residency, Time, Timeline, time_in }
 
 // What a chip did. There's a timeline for each of its domains, and they all cover the same time.
 pub type Trace {
@@ -17,6 +17,13 @@ pub type Trace {
 pub fn Trace.duration(self) -> Int { @end - @start }
 
 pub fn Trace.residency(self, row: Size) -> Residency {
+  require row < @timelines.size
+  claim result.by_state.size == @chip.states.size
+  claim every state in 0..@chip.states.size {
+    result.by_state[state] == time_in(@timelines[row].spans, state)
+  }
+
+  claim result.unknown == time_in(@timelines[row].spans, none)
   claim result.by_state.sum() + result.unknown == @end - @start
 
   timeline.residency(@timelines[row].spans, @chip.states.size)
