@@ -38,6 +38,17 @@ pub fn Timeline.new(start: Time) -> Timeline { Timeline { start, end: start, spa
 pub fn Timeline.extend(edit self, until: Time, state: Size?) {
   require until >= @end
   claim @start == old @start and @end == until
+  claim every time: Int {
+    every wanted: Size? {
+      is_in_state(@spans, wanted, time)
+        == if old @end <= time < until {
+          wanted == state
+        } else {
+          is_in_state(old @spans, wanted, time)
+        }
+    }
+  }
+
   claim every wanted: Size? {
     time_in(@spans, wanted)
       == time_in(old @spans, wanted) + if wanted == state { until - old @end } else { 0 }
@@ -52,6 +63,10 @@ pub fn Timeline.extend(edit self, until: Time, state: Size?) {
 
   @spans.push(Span { during: Interval { from, to: until }, state })
   @end = until
+}
+
+pub spec fn is_in_state(spans: [Span], state: Size?, time: Int) -> Bool {
+  any span in spans { covers(span.during, time) and span.state == state }
 }
 
 pub spec fn time_in(spans: [Span], state: Size?) -> Int {
