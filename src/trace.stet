@@ -1,8 +1,9 @@
 // The trace file, which has a line `TIME DOMAIN STATE` for each change, and may close with a line
 // `TIME end`.
 import ./chip { Chip }
+import ./entries { Change, Entry, state_at }
 import ./lines { Mistake, mistake }
-import ./timeline { Residency, Time, Timeline, time_in }
+import ./timeline { Residency, Time, Timeline, is_in_state, time_in }
 
 // What a chip did. There's a timeline for each of its domains, and they all cover the same time.
 pub type Trace {
@@ -10,9 +11,27 @@ pub type Trace {
   pub readonly start: Time,
   pub readonly end: Time,
   pub readonly timelines: List<Timeline>,
+  pub readonly entries: ProofOnly<List<Entry>>,
 }
   claim @start < @end and @timelines.size == @chip.domains.size
   claim every history in @timelines { history.start == @start and history.end == @end }
+  claim runs_between(@entries, @start, @end)
+  claim every row, history in @timelines { agrees_with(history, @entries, row) }
+
+// The first line is at `start`, and the last is at `end`.
+pub spec fn runs_between(entries: [Entry], start: Int, end: Int) -> Bool {
+  entries.size > 0 and entries[0].time == start and entries[entries.size - 1].time == end
+}
+
+// At each moment that it covers, a timeline has the state that the lines give, and no other.
+pub spec fn agrees_with(history: Timeline, entries: [Entry], row: Int) -> Bool {
+  every time: Int {
+    every state: Size? {
+      is_in_state(history.spans, state, time)
+        == (history.start <= time < history.end and state == state_at(entries, row, time))
+    }
+  }
+}
 
 pub fn Trace.duration(self) -> Int { @end - @start }
 
@@ -32,6 +51,12 @@ pub fn Trace.residency(self, row: Size) -> Residency {
 // A domain has been in `state` since the end of its `history`.
 data Track { history: Timeline, state: Size? }
 
+spec fn is_up_to_date(track: Track, entries: [Entry], row: Int) -> Bool {
+  agrees_with(track.history, entries, row) and every time: Int {
+    if time >= track.history.end { state_at(entries, row, time) == track.state }
+  }
+}
+
 // Builds a trace a line at a time, so that the file needn't fit in memory.
 pub type Reader {
   chip: Chip,
@@ -41,17 +66,23 @@ pub type Reader {
   covered: Covered? = none,
   tracks: List<Track> = [],
   has_ended: Bool = false,
+  entries: ProofOnly<List<Entry>> = proof_only([]),
 }
-  claim if @covered is some(covered) {
-    covered.start <= covered.end
+  claim match @covered {
+    none => @entries.size == 0
+    some(covered) => covered.start <= covered.end
+      and runs_between(@entries, covered.start, covered.end)
       and @tracks.size == @chip.domains.size
-      and every track in @tracks { track.history.start == covered.start }
+      and (every track in @tracks { track.history.start == covered.start })
+      and every row, track in @tracks { is_up_to_date(track, @entries, row) }
   }
 
 // The first and the latest timestamp.
 data Covered { start: Time, end: Time }
 
 pub fn Reader.new(take chip: Chip) -> Reader {
+  claim identical(result.chip, old chip) and result.entries.size == 0
+
   var rows = Map<Text, Size>(), states = Map<Text, Size>()
   for row, domain in chip.domains { rows[domain.name] = row }
   for position, state in chip.states { states[state.name] = position }
@@ -60,47 +91,60 @@ pub fn Reader.new(take chip: Chip) -> Reader {
 
 fn Reader.mistake(self, message: Str) -> Mistake { mistake(@line_number, message) }
 
-// Moves the trace's clock on to a line's timestamp, and returns it.
-fn Reader.advance(edit self, digits: Str) -> Time {
+// Reads a line's timestamp, which has to be one that can come next.
+fn Reader.next_time(self, digits: Str) -> Time {
   if @has_ended { fail @mistake("the trace has already ended") }
   time = lines.whole_number(digits)
     else fail @mistake("'{digits}' isn't a time in whole microseconds, from 0 to 2^63 - 1")
 
-  if edit @covered is some(covered) {
-    if time < covered.end {
-      fail mistake(@line_number, "time goes backward, from {covered.end} to {time}")
-    }
-
-    covered.end = time
-  } else {
-    @covered = Covered { start: time, end: time }
-    @tracks = List.filled(@chip.domains.size, Track { history: Timeline(time), state: none })
+  if @covered is some(covered) and time < covered.end {
+    fail @mistake("time goes backward, from {covered.end} to {time}")
   }
 
   time
+}
+
+fn Reader.record(edit self, entry: Entry) {
+  proved require if @covered is some(covered) { covered.end <= entry.time }
+  claim @entries == old @entries + [entry]
+
+  if edit @covered is some(covered) {
+    covered.end = entry.time
+  } else {
+    @covered = Covered { start: entry.time, end: entry.time }
+    @tracks = List.filled(@chip.domains.size, Track { history: Timeline(entry.time), state: none })
+  }
+
+  if entry.change is some(change) {
+    edit track = @tracks[change.row]
+    track.history.extend(entry.time, track.state)
+    track.state = change.state
+  } else {
+    @has_ended = true
+  }
+
+  @entries = proof_only(@entries + [entry])
 }
 
 pub fn Reader.add_line(edit self, line: [u8]) {
   @line_number += 1
   match lines.content(line, @line_number).words().list() {
     [] => {}
-    [digits, "end"] => {
-      _ = @advance(digits)
-      @has_ended = true
-    }
+    [digits, "end"] => @record(Entry { time: @next_time(digits), change: none })
     [digits, domain_name, state_name] => {
       row = @rows.get(domain_name) else fail @mistake("the chip has no domain '{domain_name}'")
       state = @states.get(state_name) else fail @mistake("the chip has no state '{state_name}'")
-      time = @advance(digits)
-      edit track = @tracks[row]
-      track.history.extend(time, track.state)
-      track.state = state
+      @record(Entry { time: @next_time(digits), change: Change { row, state } })
     }
     else => fail @mistake("expected TIME DOMAIN STATE, or TIME end")
   }
 }
 
 pub fn Reader.finish(take self) -> Trace {
+  claim if succeeds {
+    identical(result.chip, old @chip) and result.entries == old @entries
+  }
+
   Covered { start, end } = @covered else fail Mistake { line_number: none, message: "it's empty" }
   if start == end {
     fail Mistake { line_number: none, message: "it covers no time; close it with a line TIME end" }
@@ -112,5 +156,5 @@ pub fn Reader.finish(take self) -> Trace {
     timelines.push(replace(edit track.history, Timeline(start)))
   }
 
-  Trace { chip: take @chip, start, end, timelines }
+  Trace { chip: take @chip, start, end, timelines, entries: @entries }
 }
