@@ -14,3 +14,8 @@ pub spec fn state_at(entries: [Entry], row: Int, time: Int) -> Size? {
   if last.time <= time and last.change is some(change) and change.row == row { return change.state }
   state_at(entries[..entries.size - 1], row, time)
 }
+
+// How many of the microseconds from `from` up to `to` a domain spent in `state`.
+pub spec fn time_spent(entries: [Entry], row: Int, state: Size?, from: Int, to: Int) -> Int {
+  range_list(from, to).count(time => state_at(entries, row, time) == state)
+}

@@ -1,9 +1,9 @@
 // The trace file, which has a line `TIME DOMAIN STATE` for each change, and may close with a line
 // `TIME end`.
 import ./chip { Chip }
-import ./entries { Change, Entry, state_at }
+import ./entries { Change, Entry, state_at, time_spent }
 import ./lines { Mistake, mistake }
-import ./timeline { Residency, Time, Timeline, is_in_state, time_in }
+import ./timeline { Residency, Time, Timeline, boundary, is_in_state, time_in }
 
 // What a chip did. There's a timeline for each of its domains, and they all cover the same time.
 pub type Trace {
@@ -45,7 +45,45 @@ pub fn Trace.residency(self, row: Size) -> Residency {
   claim result.unknown == time_in(@timelines[row].spans, none)
   claim result.by_state.sum() + result.unknown == @end - @start
 
+  // Every microsecond is credited to the state that the lines put the domain in.
+  claim every state in 0..@chip.states.size {
+    result.by_state[state] == time_spent(@entries, row, state, @start, @end)
+  }
+
+  claim result.unknown == time_spent(@entries, row, none, @start, @end)
+
+  prove every state: Size? {
+    time_in(@timelines[row].spans, state) == time_spent(@entries, row, state, @start, @end)
+  } by {
+    spans_count_moments(@timelines[row], @entries, row, state, @timelines[row].spans.size)
+  }
+
   timeline.residency(@timelines[row].spans, @chip.states.size)
+}
+
+// Adding up the first `count` spans is the same as looking at each microsecond that they cover.
+proof fn spans_count_moments(
+  history: Timeline,
+  entries: [Entry],
+  row: Int,
+  state: Size?,
+  count: Int,
+) {
+  require agrees_with(history, entries, row), 0 <= count <= history.spans.size
+  decreases count
+  claim time_in(history.spans[..count], state)
+    == time_spent(entries, row, state, history.start, boundary(history.start, history.spans, count))
+
+  if count > 0 {
+    spans_count_moments(history, entries, row, state, count - 1)
+    span = history.spans[count - 1]
+    range_list_join(history.start, span.during.from, span.during.to)
+    prove every time in span.during.from..span.during.to {
+      state_at(entries, row, time) == span.state
+    } by {
+      prove is_in_state(history.spans, span.state, time)
+    }
+  }
 }
 
 // A domain has been in `state` since the end of its `history`.

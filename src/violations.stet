@@ -1,6 +1,7 @@
 // Finds the times when a domain is active although its parent is asleep.
 import ./chip { State }
-import ./timeline { Interval, Span, Timeline, covers }
+import ./entries { state_at }
+import ./timeline { Interval, Span, Timeline, covers, is_in_state }
 import ./trace { Trace }
 
 // A span's depth, or -1 if its state isn't known.
@@ -25,6 +26,17 @@ pub spec fn are_separate(intervals: [Interval]) -> Bool {
   every at in 1..intervals.size { intervals[at - 1].to < intervals[at].from }
 }
 
+// The spec's rule, in terms of the trace's lines and not of the spans that were made from them.
+pub spec fn is_violated_at(recorded: Trace, child: Int, time: Int) -> Bool {
+  chip = recorded.chip
+  recorded.start <= time < recorded.end
+    and chip.domains.get(child)?.parent is some(parent)
+    and state_at(recorded.entries, child, time) is some(below)
+    and state_at(recorded.entries, parent, time) is some(above)
+    and chip.states.get(below)?.depth == 0
+    and (chip.states.get(above)?.depth else 0) > 0
+}
+
 // Returns the intervals in which the domain in `row` is active under its sleeping parent.
 pub fn of_child(recorded: Trace, row: Size) -> List<Interval> {
   require row < recorded.timelines.size
@@ -34,6 +46,10 @@ pub fn of_child(recorded: Trace, row: Size) -> List<Interval> {
       == (recorded.chip.domains[row].parent is some(parent)
         and is_active_at(recorded.timelines[row], recorded.chip.states, time)
         and is_asleep_at(recorded.timelines[parent], recorded.chip.states, time))
+  }
+
+  claim every time: Int {
+    includes(result, time) == is_violated_at(recorded, row, time)
   }
 
   parent = recorded.chip.domains[row].parent else return []
