@@ -7,9 +7,26 @@ pub fn mistake(line_number: Int, message: Str) -> Mistake { Mistake { line_numbe
 
 // Returns the part of a line that comes before any comment, with its indentation.
 pub fn content(line: [u8], line_number: Int) -> Str {
+  claim succeeds == (line.cut('#').0.utf8() is not none)
+  claim if succeeds { result.bytes.word_list() == line.cut('#').0.word_list() }
+
   (before_comment, _) = line.cut('#')
   text = before_comment.utf8() else fail mistake(line_number, "this line isn't UTF-8")
+  proof trailing_space_adds_no_word(text.bytes, text.trim_end().size)
   text.trim_end()
+}
+
+proof fn trailing_space_adds_no_word(text: [u8], end: Int) {
+  require 0 <= end <= text.size, every at in end..text.size { text[at].is_space() }
+  decreases text.size
+  claim text[..end].word_list() == text.word_list()
+
+  start = text.word_start(0)
+  if start < end {
+    after = text.word_end(start + 1)
+    prove text[..end].word_start(0) == start and text[..end].word_end(start + 1) == after
+    trailing_space_adds_no_word(text[after..], end - after)
+  }
 }
 
 // Reads digits, with no sign. Returns none if the number doesn't fit in an Int.

@@ -1,7 +1,7 @@
 // The trace file, which has a line `TIME DOMAIN STATE` for each change, and may close with a line
 // `TIME end`.
 import ./chip { Chip }
-import ./entries { Change, Entry, state_at, time_spent }
+import ./entries { Change, Entry, can_follow, spells, state_at, time_spent, words_of }
 import ./lines { Mistake, mistake }
 import ./timeline { Residency, Time, Timeline, boundary, is_in_state, time_in }
 
@@ -106,6 +106,13 @@ pub type Reader {
   has_ended: Bool = false,
   entries: ProofOnly<List<Entry>> = proof_only([]),
 }
+  claim every name, row in @rows { row < @chip.domains.size and @chip.domains[row].name == name }
+  claim every name, state in @states {
+    state < @chip.states.size and @chip.states[state].name == name
+  }
+  claim (every domain in @chip.domains { @rows.has(domain.name) })
+    and every state in @chip.states { @states.has(state.name) }
+  claim @has_ended == (@entries.last() is some(last) and last.change is none)
   claim match @covered {
     none => @entries.size == 0
     some(covered) => covered.start <= covered.end
@@ -143,7 +150,7 @@ fn Reader.next_time(self, digits: Str) -> Time {
 }
 
 fn Reader.record(edit self, entry: Entry) {
-  proved require if @covered is some(covered) { covered.end <= entry.time }
+  proved require can_follow(@entries, entry)
   claim @entries == old @entries + [entry]
 
   if edit @covered is some(covered) {
@@ -165,6 +172,26 @@ fn Reader.record(edit self, entry: Entry) {
 }
 
 pub fn Reader.add_line(edit self, line: [u8]) {
+  spec words = words_of(line)
+  claim identical(@chip, old @chip)
+
+  // A line that's accepted adds the entry that it spells, or none if it's blank.
+  claim if succeeds and words.size > 0 {
+    @entries.last() is some(entry)
+      and @entries == old @entries + [entry]
+      and spells(words, entry, @chip)
+      and can_follow(old @entries, entry)
+  } else {
+    @entries == old @entries
+  }
+
+  // A line is only refused if it has a mistake.
+  claim if fails and line.cut('#').0.utf8() is not none {
+    words.size > 0 and every entry: Entry {
+      not (spells(words, entry, @chip) and can_follow(old @entries, entry))
+    }
+  }
+
   @line_number += 1
   match lines.content(line, @line_number).words().list() {
     [] => {}
