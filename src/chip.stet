@@ -22,6 +22,13 @@ pub data Domain { name: Text, parent: Size?, level: Size }
 // and the picture, from the top down.
 pub type Chip { pub readonly states: List<State>, pub readonly domains: List<Domain> }
   claim every row in 0..@domains.size { is_in_tree_order(@domains, row) }
+  // A name in a trace can only mean one domain, or one state.
+  claim every later in 0..@domains.size {
+    every earlier in 0..later { @domains[earlier].name != @domains[later].name }
+  }
+  claim every later in 0..@states.size {
+    every earlier in 0..later { @states[earlier].name != @states[later].name }
+  }
 
 // A domain is below its parent, and only the parent's other descendants come between the two.
 pub spec fn is_in_tree_order(domains: [Domain], row: Int) -> Bool {
@@ -35,6 +42,7 @@ pub spec fn is_in_tree_order(domains: [Domain], row: Int) -> Bool {
 // Adds a domain as the last row. `level` can be at most one more than that of the row above.
 fn Chip.add_domain(edit self, name: Str, level: Size) {
   require level == 0 or (@domains.last() is some(above) and level <= above.level + 1)
+  proved require every domain in @domains { domain.name != name }
 
   var parent: Size? = if @domains.is_empty() { none } else { @domains.size - 1 }
   while parent is some(row) and @domains[row].level >= level {
@@ -61,6 +69,8 @@ type Parser {
   domain_names: Set<Text> = Set(),
   indents: List<Text> = [],
 }
+  claim every state in @chip.states { @state_names.has(state.name) }
+  claim every domain in @chip.domains { @domain_names.has(domain.name) }
 
 // Names go to a terminal and into XML, neither of which can show every character.
 fn claim_name(edit taken: Set<Text>, name: Str, line_number: Int) {
@@ -117,6 +127,11 @@ fn Parser.add_line(edit self, line: Str, line_number: Int) {
 }
 
 pub fn parse(file: [u8]) -> Chip {
+  claim if succeeds { result.states.size > 0 and result.domains.size > 0 }
+  claim if succeeds {
+    every at in 1..result.states.size { result.states[at - 1].depth <= result.states[at].depth }
+  }
+
   var parser = Parser { chip: Chip { states: [], domains: [] } }
   without_mark = file.strip_prefix("\u{feff}") else file
   for index, line in without_mark.split('\n').list() {
