@@ -206,6 +206,7 @@ pub fn Reader.add_line(edit self, line: [u8]) {
 }
 
 pub fn Reader.finish(take self) -> Trace {
+  claim succeeds == ((old @entries).last() is some(last) and (old @entries)[0].time < last.time)
   claim if succeeds {
     identical(result.chip, old @chip) and result.entries == old @entries
   }
