@@ -9,8 +9,20 @@ const legible_width = 2
 // The time that a strip stands for.
 pub data Scale { whole: Interval }
 
+// Where a time belongs on a strip of 1,000 columns. The claims in this file spell out their sizes,
+// so that they'd notice a change to a constant.
+pub spec fn place_of(scale: Scale, time: Int) -> Int {
+  (time - scale.whole.from) * 1000 / (scale.whole.to - scale.whole.from)
+}
+
+proof fn later_is_never_further_left(scale: Scale, earlier: Int, later: Int) {
+  require scale.whole.from <= earlier <= later
+  claim place_of(scale, earlier) <= place_of(scale, later)
+}
+
 pub fn Scale.column(self, time: Time) -> Int {
   require @whole.from <= time <= @whole.to
+  claim result == place_of(self, time)
   claim 0 <= result <= strip_width
 
   (time - @whole.from).mul_div(strip_width, @whole.length(), :floor)
@@ -47,19 +59,53 @@ pub fn Scale.blocks(self, spans: [Span]) -> List<Block> {
 // just past the strip's right edge.
 pub data Mark { left: Int, right: Int, during: Interval, count: Int }
 
-// `violations` have to be in order.
+// Whether a violation may color a column: one of its own, or one that widens it to two.
+pub spec fn may_color(scale: Scale, violation: Interval, column: Int) -> Bool {
+  left = place_of(scale, violation.from)
+  left <= column < max(place_of(scale, violation.to), left + 2)
+}
+
 pub fn Scale.marks(self, violations: [Interval]) -> List<Mark> {
-  claim every mark in result { mark.right - mark.left >= legible_width }
+  proved require every later in 0..violations.size {
+    every earlier in 0..later { violations[earlier].to <= violations[later].from }
+  }
+
+  // No violation is too brief to see.
+  claim every mark in result { mark.right - mark.left >= 2 }
   claim every violation in violations {
     any mark in result {
-      mark.left <= @column(violation.from) and @column(violation.to) <= mark.right
+      mark.left <= place_of(self, violation.from)
+        and max(place_of(self, violation.to), place_of(self, violation.from) + 2) <= mark.right
     }
   }
 
+  // No column is marked without a violation.
+  claim every mark in result {
+    every column in mark.left..mark.right {
+      any violation in violations { may_color(self, violation, column) }
+    }
+  }
+
+  // Marks that would touch are one mark, and between them they count each violation once.
+  claim every at in 1..result.size { result[at - 1].right < result[at].left }
+  claim result.sum(mark => mark.count) == violations.size
+
   var marks = List<Mark>()
-  for during in violations {
+  for at, during in violations {
+    invariant if marks.last() is some(last) {
+      at > 0
+        and @whole.from <= violations[at - 1].from
+        and last.left <= place_of(self, violations[at - 1].from)
+    }
+
+    invariant every later in 1..marks.size { marks[later - 1].right < marks[later].left }
+
     left = @column(during.from)
     right = max(@column(during.to), left + legible_width)
+    prove if marks.last() is some(last) { last.left <= left } by {
+      later_is_never_further_left(self, violations[at - 1].from, during.from)
+    }
+
     if edit marks.last() is some(last) and last.left <= left <= last.right {
       last.right = max(last.right, right)
       last.during.to = during.to
