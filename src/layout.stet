@@ -1,5 +1,5 @@
 // Fits a trace of any length into a strip of a fixed number of pixel columns.
-import ./timeline { Interval, Span, Time }
+import ./timeline { Interval, Span, Time, boundary }
 
 pub const strip_width = 1000
 
@@ -37,16 +37,56 @@ fn Scale.is_legible(self, during: Interval) -> Bool {
 // where they're too brief to draw side by side.
 pub data Block { left: Int, right: Int, first: Size, end: Size }
 
+// Each block has a column and a span, and starts where the one before it ends.
+pub spec fn are_side_by_side(blocks: [Block]) -> Bool {
+  every at, block in blocks {
+    block.left < block.right
+      and block.first < block.end
+      and block.left == (if at == 0 { 0 } else { blocks[at - 1].right })
+      and block.first == (if at == 0 { 0 } else { blocks[at - 1].end })
+  }
+}
+
 // Divides a strip among a timeline's spans. A brief block borrows a column from the next one, so
 // that even a one-microsecond wakeup is seen.
 pub fn Scale.blocks(self, spans: [Span]) -> List<Block> {
+  proved require boundary(@whole.from, spans, spans.size) == @whole.to
+    and every at, span in spans { span.during.from == boundary(@whole.from, spans, at) }
+
+  // The blocks fill the strip with no gap and no overlap, and show each span once, in order.
+  claim are_side_by_side(result)
+  claim result.last() is some(last) and last.right == 1000 and last.end == spans.size
+
+  // A block ends where its last span does, or a column later.
+  claim every block in result {
+    0 <= block.right - place_of(self, boundary(@whole.from, spans, block.end)) <= 1
+  }
+
   var blocks = List<Block>(), left = 0, first = 0
   for at, span in spans {
+    spec place = place_of(self, boundary(@whole.from, spans, first))
+
+    invariant first <= at and (at < spans.size or first == at)
+    invariant are_side_by_side(blocks)
+    invariant left == (blocks.last()?.right else 0) and first == (blocks.last()?.end else 0)
+    invariant every block in blocks {
+      0 <= block.right - place_of(self, boundary(@whole.from, spans, block.end)) <= 1
+    }
+
+    // A column is only borrowed from a span that can spare one.
+    invariant left == place
+      or (left == place + 1
+        and first == at
+        and at < spans.size
+        and place_of(self, spans[at].during.to) >= place + 2)
+
     so_far = Interval { from: spans[first].during.from, to: span.during.to }
     is_next_brief = spans.get(at + 1) is some(next) and not @is_legible(next.during)
     if is_next_brief and not @is_legible(so_far) { continue }
 
     right = max(@column(so_far.to), left + 1)
+    proof later_is_never_further_left(self, so_far.from, so_far.to)
+    prove 0 <= right - place_of(self, boundary(@whole.from, spans, at + 1)) <= 1
     blocks.push(Block { left, right, first, end: at + 1 })
     left = right
     first = at + 1

@@ -19,6 +19,7 @@ const character_width = 8  // of the monospace font, rounded up
 
 // `marks` has each row's violations against its parent.
 type Picture { recorded: read Trace, scale: Scale, colors: Palette, marks: List<List<Mark>> }
+  claim @scale.whole.from == @recorded.start and @scale.whole.to == @recorded.end
 
 fn text_width(text: Str) -> Int { unicode.display_width(text) * character_width }
 
