@@ -1,5 +1,6 @@
 // These tests run the real main on a simulated machine.
 import server/scenarios { CommandResult, read_file, run_command, start_command, write_file }
+import ./model { Draft, Sample }
 import ./samples { small_chip }
 
 const small_trace = """
@@ -87,66 +88,20 @@ test "a reader that goes away ends the tool with 141" with scenarios {
 }
 
 // The model below is written from the spec. It looks at one microsecond at a time.
-table ModelDomain | parent: Str {
-  soc             | ""
-  cpu             | "soc"
-  core            | "cpu"
-  gpu             | "soc"
-}
-
-table ModelState | depth: Int {
-  on             | 0
-  boost          | 0
-  nap            | 1
-  off            | 7
-}
-
-type Delay = Int where 0 <= it <= 3
-data Change { delay: Delay, domain: ModelDomain, state: ModelState }
-
-const model_start = 50
-
-fn model_end(changes: [Change]) -> Int { model_start + changes.sum(change => change.delay) + 1 }
-
-// The first line starts the trace, whatever the first change's delay is.
-fn model_trace(changes: [Change]) -> Text {
-  var text = "{model_start} soc on\n", time = model_start
-  for change in changes {
-    time += change.delay
-    text.add("{time} {change.domain.name} {change.state.name}\n")
-  }
-
-  text + "{model_end(changes)} end\n"
-}
-
-fn state_at(changes: [Change], domain: ModelDomain, moment: Int) -> ModelState? {
-  var state: ModelState? = if domain == :soc { :on } else { none }
-  var time = model_start
-  for change in changes {
-    time += change.delay
-    if time <= moment and change.domain == domain { state = change.state }
-  }
-
-  state
-}
-
-fn model_time_in(changes: [Change], domain: ModelDomain, state: ModelState?) -> Int {
+fn model_time_in(sample: Sample, row: Int, state: Size?) -> Int {
   var count = 0
-  for moment in model_start..model_end(changes) {
-    if state_at(changes, domain, moment) == state { count += 1 }
+  for moment in sample.start..sample.end {
+    if sample.state_at(row, moment) == state { count += 1 }
   }
 
   count
 }
 
 // Returns each run of violating microseconds, as its start and its end.
-fn model_violations(changes: [Change], child: ModelDomain) -> List<(Int, Int)> {
-  parent = ModelDomain.from_name(child.parent) else return []
+fn model_violations(sample: Sample, child: Int) -> List<(Int, Int)> {
   var runs = List<(Int, Int)>()
-  for moment in model_start..model_end(changes) {
-    below = state_at(changes, child, moment) else continue
-    above = state_at(changes, parent, moment) else continue
-    if below.depth != 0 or above.depth == 0 { continue }
+  for moment in sample.start..sample.end {
+    if not sample.is_violated_at(child, moment) { continue }
     if runs.last() is some((_, end)) and end == moment {
       runs[runs.size - 1].1 += 1
     } else {
@@ -157,10 +112,11 @@ fn model_violations(changes: [Change], child: ModelDomain) -> List<(Int, Int)> {
   runs
 }
 
-fn model_violation_lines(changes: [Change]) -> List<Text> {
+fn model_violation_lines(sample: Sample) -> List<Text> {
   var expected = List<Text>()
-  for child in ModelDomain.all {
-    runs = model_violations(changes, child)
+  for row, child in sample.domains {
+    parent = child.parent else continue
+    runs = model_violations(sample, row)
     first = runs.first() else continue
     var longest = first, total = 0
     for (from, to) in runs {
@@ -169,7 +125,7 @@ fn model_violation_lines(changes: [Change]) -> List<Text> {
     }
 
     times = "{total} {first.0}..{first.1} {longest.0}..{longest.1}"
-    expected.push("{child.parent} {child.name} {runs.size} {times}")
+    expected.push("{sample.domains[parent].name} {child.name} {runs.size} {times}")
   }
 
   if expected.is_empty() { return ["", "No violations"] }
@@ -182,34 +138,41 @@ fn model_violation_lines(changes: [Change]) -> List<Text> {
   headings + expected
 }
 
-fn model_report(changes: [Change]) -> List<Text> {
-  has_unknown = ModelDomain.all.any(domain => model_time_in(changes, domain, none) > 0)
+fn model_report(sample: Sample) -> List<Text> {
+  states = sample.shallowest_first()
+  names = states.map(state => copy sample.states[state].name).join(" ")
   var expected: List<Text> = [
-    "Residency in microseconds, from {model_start} to {model_end(changes)}",
+    "Residency in microseconds, from {sample.start} to {sample.end}",
     "",
-    if has_unknown {
-      "domain on boost nap off (unknown) (total)"
+    if sample.has_unknown() {
+      "domain {names} (unknown) (total)"
     } else {
-      "domain on boost nap off (total)"
+      "domain {names} (total)"
     },
   ]
-  for domain in ModelDomain.all {
-    var line = copy domain.name
-    for state in ModelState.all { line.add(" {model_time_in(changes, domain, state)}") }
-    if has_unknown { line.add(" {model_time_in(changes, domain, none)}") }
-    expected.push("{line} {model_end(changes) - model_start}")
+  for row, domain in sample.domains {
+    var line = "  ".repeat(domain.level) + domain.name
+    for state in states { line.add(" {model_time_in(sample, row, state)}") }
+    if sample.has_unknown() { line.add(" {model_time_in(sample, row, none)}") }
+    expected.push("{line} {sample.end - sample.start}")
   }
 
-  expected + model_violation_lines(changes)
+  expected + model_violation_lines(sample)
 }
 
-test "the report matches a slow model" (changes: List<Change>) with scenarios {
+// Keeps a line's indentation, and leaves one space between its columns.
+fn without_padding(line: Str) -> Text {
+  line.trim_suffix(line.trim_start()) + line.words().list().join(" ")
+}
+
+test "the report matches a slow model, on any chip" (draft: Draft) with scenarios {
+  sample = draft.sample(delays: [0, 1, 2, 3])
   with_tool(() => {
-    write_file("trace", model_trace(changes))
+    write_file("chip", sample.chip_file())
+    write_file("trace", sample.trace_file())
     outcome = residency()
     expect outcome.exit_code == 0
-    expect outcome.stdout.lines().map(line => line.words().list().join(" "))
-      == model_report(changes)
+    expect outcome.stdout.lines().map(line => without_padding(line)) == model_report(sample)
   })
 }
 

@@ -1,0 +1,116 @@
+// Generated chips and traces, and what the spec says about them. Nothing here calls the program.
+
+// The names are out of alphabetical order, and differ in width. Some need escaping in an SVG.
+const domain_names: List<Text> = [
+  "soc", "end", "a&b", "核心", "Soc", "x", "<io>", "always_on_sensor_island",
+]
+
+const state_names: List<Text> = [
+  "run", "off", "end", "retention_with_clocks_gated", "\"nap\"", "休眠", "soc", "Run",
+]
+
+// Zero is here several times, so that violations are common.
+const depths = [0, 1, 0, 2, 0, 10, 9, Int.max_value()]
+
+type Choice = Int where 0 <= it < 8
+type Choices = List<Choice> where it.size < 8
+data Step { delay: Choice, domain: Choice, state: Choice }
+
+// The choices that make up a sample. Every value of this type gives valid input.
+pub data Draft {
+  outdents: Choices,
+  depths: Choices,
+  last_depth: Choice,
+  start: u32,
+  opening_states: [Choice?; 8],
+  steps: List<Step>,
+  last_step: Step,
+  has_end_line: Bool,
+}
+
+pub data Domain { name: Text, parent: Size?, level: Int }
+pub data State { name: Text, depth: Int }
+pub data Line { time: Int, row: Size, state: Size }
+
+// `states` is in the file's order. The trace runs from its first line's time until `end`.
+pub data Sample {
+  domains: List<Domain>,
+  states: List<State>,
+  lines: List<Line>,
+  start: Int,
+  end: Int,
+  has_end_line: Bool,
+}
+
+// Each domain is a child of the one above, or else is some levels further out.
+fn forest(outdents: [Choice]) -> List<Domain> {
+  var domains: List<Domain> = [Domain { name: domain_names[0], parent: none, level: 0 }]
+  for above, outdent in outdents {
+    level = domains[above].level + 1 - outdent % (domains[above].level + 2)
+    parent = domains.find_last_where(domain => domain.level < level)
+    domains.push(Domain { name: domain_names[above + 1], parent, level })
+  }
+
+  domains
+}
+
+// `delays` has the microseconds that may pass between two lines.
+pub fn Draft.sample(self, delays: [Int]) -> Sample {
+  domains = forest(@outdents)
+  var states = List<State>()
+  for at, choice in @depths + [@last_depth] {
+    states.push(State { name: state_names[at], depth: depths[choice] })
+  }
+
+  start = Int(@start)
+  var lines = List<Line>(), time = start
+  for row, choice in @opening_states[..domains.size] {
+    if choice is some(state) { lines.push(Line { time, row, state: state % states.size }) }
+  }
+
+  for step in @steps + [@last_step] {
+    if not lines.is_empty() { time += delays[step.delay % delays.size] }
+    lines.push(Line { time, row: step.domain % domains.size, state: step.state % states.size })
+  }
+
+  has_end_line = @has_end_line or time == start
+  end = if has_end_line {
+    max(time + delays[@last_step.state % delays.size], start + 1)
+  } else {
+    time
+  }
+
+  Sample { domains, states, lines, start, end, has_end_line }
+}
+
+pub fn Sample.chip_file(self) -> Text {
+  "[states]\n"
+    + @states.map(state => "{state.name} {state.depth}\n").join("")
+    + "[domains]\n"
+    + @domains.map(domain => " ".repeat(domain.level) + "{domain.name}\n").join("")
+}
+
+pub fn Sample.trace_file(self) -> Text {
+  changes = @lines.map(line => "{line.time} {@domains[line.row].name} {@states[line.state].name}\n")
+  changes.join("") + if @has_end_line { "{@end} end\n" } else { "" }
+}
+
+// The states' positions, in the order that they're shown.
+pub fn Sample.shallowest_first(self) -> List<Size> {
+  List.filled_by(@states.size, state => Size(state)).sorted_by(state => @states[state].depth)
+}
+
+pub fn Sample.state_at(self, row: Int, moment: Int) -> Size? {
+  @lines.last_where(line => line.row == row and line.time <= moment)?.state
+}
+
+pub fn Sample.has_unknown(self) -> Bool {
+  Set.of(@lines.filter(line => line.time == @start).map(line => line.row)).size < @domains.size
+}
+
+pub fn Sample.is_violated_at(self, child: Int, moment: Int) -> Bool {
+  parent = @domains[child].parent else return false
+  below = @state_at(child, moment) else return false
+  above = @state_at(parent, moment) else return false
+  @states[below].depth == 0 and @states[above].depth > 0
+}
