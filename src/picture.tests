@@ -1,53 +1,10 @@
-// These tests read the SVG back, and look at what's in each row.
-import html
+// These tests read the SVG back, and look at what's in it.
+import ./drawing { Group, Shape }
 import ./samples { read_trace }
 
-data Rect { x: F64, y: F64, width: F64, height: F64, fill: Text, tip: Text = "" }
-data Row { top: Int, label: Text = "", rects: List<Rect> = [] }
+fn rows_in(source: Str) -> List<Group> { drawing.read(source).rows }
 
-fn number(tag: html.Tag, name: Str) -> F64 { tag.get(name)?.to_float() else panic("no {name}") }
-
-fn rows_in(source: Str) -> List<Row> {
-  var rows = List<Row>(), is_in_row = false, element = "", outer = ""
-  for token in html.tokens(source) {
-    if token is :start(tag) and tag.get("class") == "row" {
-      place = tag.get("transform") else panic("a row has no place")
-      top = place.trim_prefix("translate(0 ").trim_suffix(")").to_int() else panic("{place}")
-      rows.push(Row { top })
-      is_in_row = true
-    }
-
-    if not is_in_row { continue }
-    edit row = rows[rows.size - 1]
-    match token {
-      :start(tag) => {
-        outer = element
-        element = tag.name
-        if element == "rect" {
-          row.rects.push(Rect {
-            x: number(tag, "x"),
-            y: number(tag, "y"),
-            width: number(tag, "width"),
-            height: number(tag, "height"),
-            fill: tag.get("fill") else panic("no fill"),
-          })
-        }
-      }
-      :text(text) if element == "text" => row.label += text
-      :text(text) if element == "title" and outer == "rect" =>
-        row.rects[row.rects.size - 1].tip += text
-      :end(name) => {
-        element = ""
-        is_in_row = name != "g"
-      }
-      else => {}
-    }
-  }
-
-  rows
-}
-
-fn drawn(text: Str) -> List<Row> { rows_in(svg(read_trace(text))) }
+fn drawn(text: Str) -> List<Group> { rows_in(svg(read_trace(text))) }
 
 const active = "#dcf0cf"
 const napping = "#4a9db0"
@@ -55,13 +12,13 @@ const off = "#131f4a"
 
 test "there's a row for each domain, from the top down in tree order" {
   rows = drawn("0 gpu on\n0 core on\n9 end")
-  expect rows.map(row => row.label).join(" ") == "soc cpu core gpu"
+  expect rows.map(row => row.label().text).join(" ") == "soc cpu core gpu"
   for at in 1..rows.size { expect rows[at].top >= rows[at - 1].top + strip_height }
 }
 
 test "each span has its place, its shade and its exact times" {
-  rects = drawn("100 soc on\n110 gpu boost\n125 gpu off\n175 gpu nap\n200 end")[3].rects
-  expect rects.map(rect => "{rect.x}+{rect.width} {rect.fill} {rect.tip}").join("\n") == """
+  rects = drawn("100 soc on\n110 gpu boost\n125 gpu off\n175 gpu nap\n200 end")[3].rects()
+  expect rects.map(rect => "{rect.x}+{rect.width} {rect.fill} {rect.text}").join("\n") == """
     0+100 url(#unknown) (unknown) for 10 µs in 100..110 µs
     100+150 {active} boost for 15 µs in 110..125 µs
     250+500 {off} off for 50 µs in 125..175 µs
@@ -73,7 +30,7 @@ test "each span has its place, its shade and its exact times" {
 test "spans that share a column are stacked by their share of its time" {
   rects = drawn(
     "0 soc nap\n500000 soc off\n500024 soc on\n500025 soc off\n500026 soc nap\n1000000 end"
-  )[0].rects
+  )[0].rects()
   expect rects[1..3]
       .map(rect => "{rect.x},{rect.y} {rect.width}x{rect.height} {rect.fill}")
       .join(" ")
@@ -89,11 +46,11 @@ test "stacked states leave no gap, even if there are more of them than pixels" {
   }
 
   text.add("{count * count} soc s0\n100000000 end")
-  rects = rows_in(svg(read_trace(text, states + "[domains]\nsoc")))[0].rects
+  rects = rows_in(svg(read_trace(text, states + "[domains]\nsoc")))[0].rects()
   expect rects.size == count + 1
-  var bottom = 0.0
+  var bottom = 0
   for rect in rects[..count] {
-    expect rect.y == bottom and rect.y == rect.y.floor()
+    expect rect.y == bottom
     expect rect.height >= 1 or count > 28
     bottom += rect.height
   }
@@ -105,23 +62,23 @@ test "names can't break the markup" {
   name = "</text><b>&\"é"
   source = svg(read_trace("0 {name} {name}\n1 end", "[states]\n{name} 0\n[domains]\n{name}"))
   expect not source.contains("<b>")
-  expect rows_in(source)[0].label == name
+  expect rows_in(source)[0].label().text == name
 }
 
-fn filled(row: Row, color: palette.Color) -> List<Rect> {
-  row.rects.filter(rect => rect.fill == color.css())
+fn filled(row: Group, color: palette.Color) -> List<Shape> {
+  row.rects().filter(rect => rect.fill == color.css())
 }
 
 test "a one-microsecond violation in an hour is marked on the parent and on the child" {
   rows = drawn("0 soc on\n0 gpu on\n1800000000 soc off\n1800000001 gpu off\n3600000000 end")
   tip = "1 violation in 1800000000..1800000001 µs: soc asleep, gpu active"
   expect filled(rows[0], palette.warning)
-    == [Rect { x: 500, y: 28, width: 2, height: 6, fill: "#f03214", tip }]
+    == [Shape { element: "rect", x: 500, y: 28, width: 2, height: 6, fill: "#f03214", text: tip }]
   expect filled(rows[3], palette.warning_tint)
-      .map(rect => "{rect.x}+{rect.width} {rect.tip}")
+      .map(rect => "{rect.x}+{rect.width} {rect.text}")
       .join("")
     == "500+2 {tip}"
-  expect rows[1].rects.size == 1 and rows[2].rects.size == 1
+  expect rows[1].rects().size == 1 and rows[2].rects().size == 1
 }
 
 test "only a thin mark gets a pointer" {
@@ -136,7 +93,7 @@ table Sample | shade: Str {
   off        | off
 }
 
-fn has_column(rect: Rect, column: Int) -> Bool { rect.x <= F64(column) < rect.x + rect.width }
+fn has_column(rect: Shape, column: Int) -> Bool { rect.x <= column < rect.x + rect.width }
 
 // Ten moments, of 100 columns each. The rows are soc, cpu, core and gpu.
 test "shades and warnings are where the spec puts them, and nowhere else" (
@@ -161,7 +118,7 @@ test "shades and warnings are where the spec puts them, and nowhere else" (
 
       if broken.any(pair => pair.1 == at) { expected.add(palette.warning_tint.css()) }
       for column in [time * 100, time * 100 + 99] {
-        expect Set.of(row.rects.filter(rect => has_column(rect, column)).map(rect => rect.fill))
+        expect Set.of(row.rects().filter(rect => has_column(rect, column)).map(rect => rect.fill))
           == expected
       }
     }
