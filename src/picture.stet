@@ -40,11 +40,11 @@ pub fn svg(recorded: Trace) -> Text {
   // The strips begin at x = 0, and the labels are to the left of that.
   labels_left = -labels_width - margin
   rows = List.filled_by(domains.size, row => picture.row(row, labels_left))
-  (legend, legend_height) = picture.legend()
+  legend = picture.legend()
   legend_top = row_top(domains.size) + 8
   left = labels_left - margin
-  width = strip_width + 3 * margin - left
-  height = legend_top + legend_height + margin / 2
+  width = max(strip_width + 2 * margin, legend.width) + margin - left
+  height = legend_top + legend.height + margin / 2
   document: Html = """
     <svg xmlns="http://www.w3.org/2000/svg" width="{width}" height="{height}" viewBox="{left} 0 {width} {height}" font-family="monospace" font-size="13" fill="#1d2433" shape-rendering="crispEdges">
     <pattern id="unknown" width="6" height="6" patternUnits="userSpaceOnUse"><rect width="6" height="6" fill="#ffffff"/><rect x="2" y="2" width="2" height="2" fill="#b4b9c2"/></pattern>
@@ -53,7 +53,7 @@ pub fn svg(recorded: Trace) -> Text {
     <text x="{labels_left}" y="34" font-size="18" font-weight="bold">Power domain residency</text>
     <text x="{labels_left}" y="54" fill="#5b6474">{recorded.duration().with_commas()} µs in all. The axis counts from timestamp {recorded.start}.</text>
     {picture.axis()}{rows}<g transform="translate(0 {legend_top})">
-    {legend}</g>
+    {legend.parts}</g>
     </svg>
 
     """
@@ -208,9 +208,11 @@ fn Picture.keys(self) -> List<Key> {
   keys
 }
 
-// Returns the legend, which wraps to the width of the strips, and its height.
-fn Picture.legend(self) -> (List<Html>, Int) {
-  var parts = List<Html>(), x = 0, y = 0
+data Legend { parts: List<Html>, width: Int, height: Int }
+
+// The legend wraps to the width of the strips, and is only wider if a single key is.
+fn Picture.legend(self) -> Legend {
+  var parts = List<Html>(), x = 0, y = 0, widest = 0
   for key in @keys() {
     width = 20 + text_width(key.label)
     if x > 0 and x + width > strip_width {
@@ -222,8 +224,9 @@ fn Picture.legend(self) -> (List<Html>, Int) {
       <rect x="{x}" y="{y}" width="14" height="14" fill="{key.fill}"/><text x="{x + 20}" y="{y + 12}">{key.label}</text>
 
       """)
+    widest = max(widest, x + width)
     x += width + margin
   }
 
-  (parts, y + legend_pitch)
+  Legend { parts, width: widest, height: y + legend_pitch }
 }

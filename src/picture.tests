@@ -1,5 +1,6 @@
 // These tests read the SVG back, and look at what's in it.
-import ./drawing { Group, Shape }
+import ./drawing { Area, Drawing, Group, Shape }
+import ./model { Draft }
 import ./samples { read_trace }
 
 fn rows_in(source: Str) -> List<Group> { drawing.read(source).rows }
@@ -122,5 +123,123 @@ test "shades and warnings are where the spec puts them, and nowhere else" (
           == expected
       }
     }
+  }
+}
+
+// Lengths of very different sizes make spans that are far below, near and above a column's width.
+fn sample_of(draft: Draft) -> model.Sample {
+  draft.sample(delays: [0, 1, 3, 40, 900, 2500, 70_000, 31_000_000])
+}
+
+fn drawing_of(sample: model.Sample) -> Drawing {
+  drawing.read(svg(read_trace(sample.trace_file(), sample.chip_file())))
+}
+
+fn place(sample: model.Sample, time: Int) -> Int {
+  (time - sample.start) * 1000 / (sample.end - sample.start)
+}
+
+fn expect_everything_in_view(shown: Drawing) {
+  background = shown.page.shapes[0]
+  expect shown.page.area(background) == shown.view and background.fill == "#ffffff"
+
+  var labels = List<Area>(), others = List<Area>()
+  for group in [shown.page, shown.legend] + shown.rows {
+    for shape in group.shapes {
+      expect shown.view.contains(group.area(shape))
+      if shape.element == "text" {
+        expect shape.fill is "#1d2433" | "#5b6474" and shape.height >= 11
+        labels.push(group.area(shape))
+      } else if shape != background {
+        others.push(group.area(shape))
+      }
+    }
+  }
+
+  for at, label in labels {
+    expect not labels[..at].any(other => other.overlaps(label))
+    expect not others.any(other => other.overlaps(label))
+  }
+}
+
+test "nothing is cut off, and nothing covers a label" (draft: Draft) {
+  expect_everything_in_view(drawing_of(sample_of(draft)))
+}
+
+test "long names and the longest trace fit too" {
+  (domain, state) = each(("d".repeat(300), "on"), ("soc", "s".repeat(300)))
+  expect_everything_in_view(
+    drawing.read(
+      svg(
+        read_trace(
+          "0 {domain} {state}\n{Int.max_value()} end",
+          "[states]\n{state} 0\noff 1\n[domains]\n{domain}",
+        )
+      )
+    )
+  )
+}
+
+test "rows are in tree order, and each name is indented under its parent's" (draft: Draft) {
+  sample = sample_of(draft)
+  shown = drawing_of(sample)
+  expect shown.rows.map(row => row.label().text) == sample.domains.map(domain => domain.name)
+  for at, row in shown.rows {
+    label = row.label()
+    expect label.x == shown.rows[0].label().x + 18 * sample.domains[at].level
+    expect label.x + label.width < 0 and 0 <= label.y and label.y + label.height <= 28
+
+    // All of a row is above the next one's bars, or above the legend.
+    limit = if shown.rows.get(at + 1) is some(next) { next.top - 6 } else { shown.legend.top }
+    expect row.shapes.all(shape => row.area(shape).bottom <= limit)
+  }
+}
+
+test "an elbow leads from below a parent's name to its child's" (draft: Draft) {
+  sample = sample_of(draft)
+  rows = drawing_of(sample).rows
+  for at, row in rows {
+    elbows = row.all("polyline")
+    expect elbows.size == Int(sample.domains[at].parent is not none)
+    parent = rows[sample.domains[at].parent else continue]
+    (above, own) = (parent.area(parent.label()), row.area(row.label()))
+    [start, corner, end] = elbows[0].points else panic("an elbow has three points")
+    expect above.left < start.0 < above.left + 8 and 0 < row.top + start.1 - above.bottom < 8
+    expect corner == (start.0, end.1)
+    expect 0 < own.left - end.0 < 8 and own.top < row.top + end.1 < own.bottom
+  }
+}
+
+fn microseconds(label: Str) -> Int {
+  (digits, unit) = label.cut(' ')
+  scale = match unit {
+    some("µs") => 1
+    some("ms") => 1000
+    some("s") => 1_000_000
+    else => panic("'{label}' has no unit")
+  }
+
+  (digits.to_int() else panic("'{label}' has no number")) * scale
+}
+
+test "each label on the axis is over a line, at the time that it names" (draft: Draft) {
+  sample = sample_of(draft)
+  duration = sample.end - sample.start
+  shown = drawing_of(sample)
+  texts = shown.page.all("text")
+  expect texts[0].text == "Power domain residency"
+  expect texts[1].text
+    == "{duration.with_commas()} µs in all. The axis counts from timestamp {sample.start}."
+
+  (labels, rules) = (texts[2..], shown.page.rects()[1..])
+  expect 2 <= labels.size <= 11 and rules.size == labels.size
+  step = microseconds(labels[1].text)
+  expect labels.size == duration / step + 1
+  for at, label in labels {
+    rule = shown.page.area(rules[at])
+    expect microseconds(label.text) == at * step
+    expect rule.left == place(sample, sample.start + at * step) and rule.right == rule.left + 1
+    expect label.x + label.width / 2 == rule.left and 0 <= rule.top - (label.y + label.height) < 8
+    expect shown.rows.all(row => rule.top < row.top and row.top + 28 <= rule.bottom)
   }
 }
