@@ -114,3 +114,37 @@ pub fn Sample.is_violated_at(self, child: Int, moment: Int) -> Bool {
   above = @state_at(parent, moment) else return false
   @states[below].depth == 0 and @states[above].depth > 0
 }
+
+// The times from `from` up to `to` at which anything can change, and then `to`.
+pub fn Sample.edges(self, from: Int, to: Int) -> List<Int> {
+  var edges: List<Int> = [from]
+  for line in @lines {
+    if from < line.time < to { edges.push_unique(line.time) }
+  }
+
+  edges + [to]
+}
+
+// Each unbroken violation by `child`, as its start and its end.
+pub fn Sample.violations(self, child: Int) -> List<(Int, Int)> {
+  var runs = List<(Int, Int)>()
+  edges = @edges(@start, @end)
+  for at in 1..edges.size {
+    if not @is_violated_at(child, edges[at - 1]) { continue }
+    if runs.last()?.1 == edges[at - 1] {
+      runs[runs.size - 1].1 = edges[at]
+    } else {
+      runs.push((edges[at - 1], edges[at]))
+    }
+  }
+
+  runs
+}
+
+pub fn Sample.has_violation(self) -> Bool {
+  for row in 0..@domains.size {
+    if not @violations(row).is_empty() { return true }
+  }
+
+  false
+}

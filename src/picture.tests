@@ -243,3 +243,68 @@ test "each label on the axis is over a line, at the time that it names" (draft: 
     expect shown.rows.all(row => rule.top < row.top and row.top + 28 <= rule.bottom)
   }
 }
+
+// Each key's label and fill, in reading order.
+fn legend_of(shown: Drawing) -> List<(Text, Text)> {
+  var keys = List<(Text, Text)>(), before = (-1, -1)
+  for pair in shown.legend.shapes.chunks(2) {
+    [swatch, label] = pair else panic("a key has a swatch and a label")
+    expect swatch.element == "rect" and swatch.width == 14 and swatch.height == 14
+    expect 0 < label.x - (swatch.x + swatch.width) < 8 and (label.y - swatch.y).abs() <= 2
+    expect label.x + label.width <= 1000
+    expect before < (swatch.y, swatch.x)
+    before = (swatch.y, swatch.x)
+    keys.push((label.text, swatch.fill))
+  }
+
+  keys
+}
+
+test "the legend has each state's shade, and the marks that are used" {
+  expect legend_of(drawing.read(svg(read_trace("0 soc off\n0 cpu on\n9 end"))))
+      .map(((label, fill)) => "{label} {fill}")
+      .join("\n")
+    == """
+      on (active) {active}
+      boost (active) {active}
+      nap (depth 1) {napping}
+      off (depth 7) {off}
+      (unknown) url(#unknown)
+      violation (parent) #f03214
+      violation (child) #f48f8a
+      """
+}
+
+fn channels(fill: Str) -> List<Int> {
+  [1, 3, 5].map(at => Int(fill[at..at + 2].parse_digits(16) else panic("{fill} isn't a color")))
+}
+
+test "the legend goes from the shallowest state to the deepest, and from light to dark" (
+  draft: Draft,
+) {
+  sample = sample_of(draft)
+  keys = legend_of(drawing_of(sample))
+  states = sample.shallowest_first().map(state => copy sample.states[state])
+  var labels = states.map(state => {
+    if state.depth == 0 { "{state.name} (active)" } else { "{state.name} (depth {state.depth})" }
+  })
+
+  if sample.has_unknown() { labels.push("(unknown)") }
+  if sample.has_violation() { labels += ["violation (parent)", "violation (child)"] }
+  expect keys.map(key => copy key.0) == labels
+
+  for at, state in states {
+    expect (keys[at].1 == active) == (state.depth == 0)
+    if at == 0 { continue }
+    (shade, shallower) = (channels(keys[at].1), channels(keys[at - 1].1))
+    expect [0, 1, 2].all(channel => shade[channel] <= shallower[channel])
+    expect (shade == shallower) == (state.depth == states[at - 1].depth)
+  }
+}
+
+test "the patterns that the strips use are defined, and the stripes let a shade show through" {
+  patterns = drawing.read(svg(read_trace("0 soc off\n0 cpu on\n9 end"))).patterns
+  expect patterns["unknown"].shapes.map(shape => copy shape.fill) == ["#ffffff", "#b4b9c2"]
+  expect patterns["stripes"].shapes
+    == [Shape { element: "rect", x: 0, y: 0, width: 4, height: 8, fill: "#f03214" }]
+}
