@@ -148,3 +148,13 @@ pub fn Sample.has_violation(self) -> Bool {
 
   false
 }
+
+pub fn Sample.time_in(self, row: Int, state: Size?, from: Int, to: Int) -> Int {
+  var total = 0
+  edges = @edges(from, to)
+  for at in 1..edges.size {
+    if @state_at(row, edges[at - 1]) == state { total += edges[at] - edges[at - 1] }
+  }
+
+  total
+}

@@ -308,3 +308,76 @@ test "the patterns that the strips use are defined, and the stripes let a shade 
   expect patterns["stripes"].shapes
     == [Shape { element: "rect", x: 0, y: 0, width: 4, height: 8, fill: "#f03214" }]
 }
+
+fn is_warning(shape: Shape) -> Bool { shape.fill is "#f03214" | "#f48f8a" | "url(#stripes)" }
+
+// The times at the end of a band's tooltip.
+fn times_of(band: Shape) -> (Int, Int) {
+  (from, to) = (band.text.trim_suffix(" µs").cut_last(' ').1 else "").cut_text("..")
+  (from.to_int() else panic("{band.text}"), to?.to_int() else panic("{band.text}"))
+}
+
+// What a row's stack should show for some stretch of time, from the top down.
+data Band { tip: Text, fill: Text, time: Int }
+
+fn model_bands(
+  sample: model.Sample,
+  keys: [(Text, Text)],
+  row: Int,
+  from: Int,
+  to: Int,
+) -> List<Band> {
+  var bands = List<Band>()
+  unknown = sample.time_in(row, none, from, to)
+  bands.push(Band {
+    tip: "(unknown) for {unknown} µs in {from}..{to} µs",
+    fill: "url(#unknown)",
+    time: unknown,
+  })
+
+  for at, state in sample.shallowest_first() {
+    time = sample.time_in(row, state, from, to)
+    tip = "{sample.states[state].name} for {time} µs in {from}..{to} µs"
+    bands.push(Band { tip, fill: keys[at].1, time })
+  }
+
+  bands.filter(band => band.time > 0)
+}
+
+test "a strip shows every microsecond in its place, in the legend's shade for its state" (
+  draft: Draft,
+) {
+  sample = sample_of(draft)
+  shown = drawing_of(sample)
+  keys = legend_of(shown)
+  for row, group in shown.rows {
+    bands = group.rects().filter(rect => not is_warning(rect))
+    var left = 0, now = sample.start
+    for stack in bands.chunks_by(band => band.x) {
+      (from, to) = times_of(stack[0])
+      right = left + stack[0].width
+      expect from == now and right > left and 0 <= right - place(sample, to) <= 1
+
+      // States are only stacked if their spans are too brief to draw side by side.
+      expect stack.size == 1 or right - left <= 2
+
+      expected = model_bands(sample, keys, row, from, to)
+      expect stack.size == expected.size
+      var top = 0
+      for at, band in stack {
+        expect band.text == expected[at].tip and band.fill == expected[at].fill
+        expect band.x == left and band.width == right - left and band.y == top
+
+        // A band gets a pixel, and its share of the rest to within one more.
+        share = expected[at].time * (28 - stack.size)
+        expect band.height >= 1 and ((band.height - 1) * (to - from) - share).abs() <= to - from
+        top += band.height
+      }
+
+      expect top == 28
+      (left, now) = (right, to)
+    }
+
+    expect left == 1000 and now == sample.end
+  }
+}
