@@ -381,3 +381,70 @@ test "a strip shows every microsecond in its place, in the legend's shade for it
     expect left == 1000 and now == sample.end
   }
 }
+
+data Warning { left: Int, width: Int, tip: Text }
+
+// Colors each violation's columns, at least two of them, and makes a warning of each colored run.
+fn model_warnings(sample: model.Sample, child: Int) -> List<Warning> {
+  parent = sample.domains[child].parent else return []
+  found = sample.violations(child)
+  var is_colored = List.filled(1002, false)
+  for (from, to) in found {
+    is_colored[place(sample, from)..max(place(sample, to), place(sample, from) + 2)].fill(true)
+  }
+
+  var warnings = List<Warning>(), left = 0
+  for run in is_colored.chunks_by(colored => colored) {
+    if run[0] {
+      inside = found.filter(((from, _)) => left <= place(sample, from) < left + run.size)
+      count = if inside.size == 1 { "1 violation" } else { "{inside.size} violations" }
+      names = "{sample.domains[parent].name} asleep, {sample.domains[child].name} active"
+      tip = "{count} in {inside[0].0}..{inside[inside.size - 1].1} µs: {names}"
+      warnings.push(Warning { left, width: run.size, tip })
+    }
+
+    left += run.size
+  }
+
+  warnings
+}
+
+fn Warning.rect(self, y: Int, height: Int, fill: Str, text: Str) -> Shape {
+  Shape { element: "rect", x: @left, y, width: @width, height, fill, text }
+}
+
+fn Warning.pointer(self) -> Shape {
+  x = @left + @width / 2
+  points: List<(Int, Int)> = [(x, 28), (x + 6, 38), (x - 6, 38)]
+  Shape {
+    element: "polygon",
+    x: x - 6,
+    y: 28,
+    width: 12,
+    height: 10,
+    fill: "#f03214",
+    points,
+    text: @tip,
+  }
+}
+
+test "every violation is marked on top of the shades, however brief, and nothing else is" (
+  draft: Draft,
+) {
+  sample = sample_of(draft)
+  for row, group in drawing_of(sample).rows {
+    var expected =
+      model_warnings(sample, row).map(warning => warning.rect(-6, 6, "#f48f8a", warning.tip))
+    for child, domain in sample.domains {
+      if domain.parent != row { continue }
+      for warning in model_warnings(sample, child) {
+        expected.push(warning.rect(0, 28, "url(#stripes)", ""))
+        expected.push(warning.rect(28, 6, "#f03214", warning.tip))
+        if warning.width < 6 { expected.push(warning.pointer()) }
+      }
+    }
+
+    expect group.shapes.count(shape => is_warning(shape)) == expected.size
+    expect group.shapes.last_items(expected.size) == expected
+  }
+}
