@@ -42,6 +42,11 @@ fn refuse_to_overwrite(input: Path, out: Path) {
 }
 
 fn run(options: Options) {
+  // Refused input leaves the picture's file untouched, and gets no report.
+  claim before io.save_or_print(_, _) { read_trace returned _ }
+  claim before io.with_stdout(_) { read_trace returned _ }
+  claim never uses files except [files.read, io.save_or_print]
+
   out = options.out.path()
   recorded = {
     refuse_to_overwrite(options.chip.path(), out)

@@ -176,6 +176,39 @@ test "the report matches a slow model, on any chip" (draft: Draft) with scenario
   })
 }
 
+test "a mistake on any line is refused, and the old picture is kept" (
+  draft: Draft,
+  is_chip: Bool,
+  position: u8,
+) with scenarios {
+  sample = draft.sample(delays: [0, 1, 2, 3])
+  file = if is_chip { "chip" } else { "trace" }
+  var text =
+    (if is_chip { sample.chip_file() } else { sample.trace_file() }).lines().map(line => copy line)
+  index = Int(position) % (text.size + 1)
+  text.insert(index, "four words in line")
+  with_tool(() => {
+    write_file("chip", sample.chip_file())
+    write_file("trace", sample.trace_file())
+    write_file(file, text.join("\n"))
+    write_file("out.svg", "old")
+    outcome = residency()
+    expect outcome.exit_code == 1 and outcome.stdout == "" and read_file("out.svg") == "old"
+    expect outcome.stderr.starts_with("residency: {file}:{index + 1}: ")
+  })
+}
+
+test "a trace may have comments, tabs, CR LF and a byte-order mark" with scenarios {
+  with_tool(() => {
+    plain = residency()
+    write_file(
+      "trace",
+      "\u{feff}" + small_trace.replace(" ", " \t").replace("\n", "#note\r\n\r\n "),
+    )
+    expect residency() == plain
+  })
+}
+
 test "damaged input is reported or refused, and never crashes" (
   is_chip: Bool,
   position: u16,

@@ -18,3 +18,19 @@ code=0
 "$PROGRAM" chip missing --out out.svg 2> error || code=$?
 test "$code" = 2
 grep -q 'no such file or folder' error
+
+# An input can't be overwritten through a link.
+ln -s trace link
+code=0
+"$PROGRAM" chip trace --out link 2> error || code=$?
+test "$code" = 2
+grep -q 'would overwrite an input' error
+grep -qx '100 end' trace
+
+# A report that can't be written isn't a success.
+if [ -w /dev/full ]; then
+  code=0
+  "$PROGRAM" chip trace --out out.svg > /dev/full 2> error || code=$?
+  test "$code" = 3
+  grep -q 'the report is incomplete' error
+fi
