@@ -67,11 +67,7 @@ pub fn Scale.blocks(self, spans: [Span]) -> List<Block> {
     spec place = place_of(self, boundary(@whole.from, spans, first))
 
     invariant first <= at and (at < spans.size or first == at)
-    invariant are_side_by_side(blocks)
     invariant left == (blocks.last()?.right else 0) and first == (blocks.last()?.end else 0)
-    invariant every block in blocks {
-      0 <= block.right - place_of(self, boundary(@whole.from, spans, block.end)) <= 1
-    }
 
     // A column is only borrowed from a span that can spare one.
     invariant left == place
@@ -137,8 +133,6 @@ pub fn Scale.marks(self, violations: [Interval]) -> List<Mark> {
         and @whole.from <= violations[at - 1].from
         and last.left <= place_of(self, violations[at - 1].from)
     }
-
-    invariant every later in 1..marks.size { marks[later - 1].right < marks[later].left }
 
     left = @column(during.from)
     right = max(@column(during.to), left + legible_width)

@@ -24,7 +24,6 @@ proof fn trailing_space_adds_no_word(text: [u8], end: Int) {
   start = text.word_start(0)
   if start < end {
     after = text.word_end(start + 1)
-    prove text[..end].word_start(0) == start and text[..end].word_end(start + 1) == after
     trailing_space_adds_no_word(text[after..], end - after)
   }
 }

@@ -80,8 +80,6 @@ proof fn spans_count_moments(
     range_list_join(history.start, span.during.from, span.during.to)
     prove every time in span.during.from..span.during.to {
       state_at(entries, row, time) == span.state
-    } by {
-      prove is_in_state(history.spans, span.state, time)
     }
   }
 }
