@@ -1,5 +1,5 @@
-// Reads an SVG back, as a viewer would. It panics at anything that it doesn't understand, so that a
-// new kind of element or attribute can't change the picture unseen.
+// Reads an SVG back, as a viewer would. It panics at a kind of shape, or a shape's attribute, that
+// it doesn't know, so that one can't change the picture unseen.
 import html
 import unicode
 

@@ -448,3 +448,15 @@ test "every violation is marked on top of the shades, however brief, and nothing
     expect group.shapes.last_items(expected.size) == expected
   }
 }
+
+// This has one of everything, and was checked by eye in a browser. It pins what the other tests
+// don't read: strokes, the patterns' tiles, the namespace, and which shapes the pointer can reach.
+const golden: [u8] = embed "golden/small.svg"
+
+test "a small picture is just as it was when it was looked at" {
+  recorded = read_trace(
+    "0 soc off\n200 cpu on\n500 soc on\n700 soc off\n701 cpu off\n1200 end",
+    "[states]\non 0\noff 1\n[domains]\nsoc\n  cpu",
+  )
+  expect svg(recorded) == golden.utf8()
+}
