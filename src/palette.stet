@@ -70,4 +70,9 @@ pub fn Palette.shade(self, depth: Depth) -> Color {
 pub proof fn deeper_is_never_lighter(palette: Palette, shallow: Depth, deep: Depth) {
   require shallow <= deep
   claim is_no_lighter(palette.shade(deep), palette.shade(shallow))
+
+  // The same without `is_no_lighter`, since a slip there would also loosen the ramp's own check.
+  claim palette.shade(deep).red <= palette.shade(shallow).red
+    and palette.shade(deep).green <= palette.shade(shallow).green
+    and palette.shade(deep).blue <= palette.shade(shallow).blue
 }
