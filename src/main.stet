@@ -25,6 +25,9 @@ fn bad_input(file: Path, mistake: Mistake) -> Failure {
 }
 
 fn read_trace(chip_file: Path, trace_file: Path) -> Trace {
+  // No refusal is swallowed.
+  claim if succeeds { chip.parse returned _ and trace.Reader.add_line never failed }
+
   described = chip.parse(io.read(chip_file)) catch Mistake(e) { fail bad_input(chip_file, e) }
   var reader = trace.Reader(described)
   {
@@ -46,6 +49,7 @@ fn run(options: Options) {
   claim before io.save_or_print(_, _) { read_trace returned _ }
   claim before io.with_stdout(_) { read_trace returned _ }
   claim never uses files except [files.read, io.save_or_print]
+  claim never uses Stdout except [io.save_or_print, io.with_stdout]
 
   out = options.out.path()
   recorded = {
