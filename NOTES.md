@@ -35,4 +35,5 @@
 - The `(unknown)` column appears only if some domain has such time.
 - The picture's axis counts from the trace's start. Tooltips and the report use its own timestamps.
 - Violations that would touch in the picture share one mark, whose tooltip counts them.
+- The picture grows to fit its names, however long they are.
 - `--out` is refused if it names one of the inputs.

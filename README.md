@@ -63,19 +63,45 @@ times.
 
 ## What's proved, and what's tested
 
-Proved, for every chip and trace once they've been read:
-- The violations found are exactly the moments when a child is at depth zero and its parent's depth
-  is above zero.
-- A domain's residency in a state is the length of its spans in that state, and its times, with any
-  `(unknown)`, add up to exactly the trace's duration.
-- The domains are listed in tree order: each comes after its parent, with only that parent's other
-  descendants between them.
-- The shade chosen for a deeper state is no lighter, in red, green or blue, than a shallower one's.
-  This rests on a table of shades that's checked when the program is built.
-- Every violation is given a mark that's at least two pixels wide.
+Proved, about the numbers:
+- A trace's line is accepted exactly when it's blank, or has a valid time and the chip's names, keeps
+  time in order and doesn't follow `end`. Outside its comment it also has to be UTF-8. An accepted
+  line is recorded as the time, domain and state that it spells.
+- A trace runs from its first timestamp to its last. Once its lines are accepted, it's refused only
+  if that's no time at all.
+- At every microsecond, a domain's spans give the state on its last line at or before that time, or
+  `(unknown)` if there's no such line.
+- A domain's residency in a state is the number of microseconds that its lines put it there. Its
+  times, with any `(unknown)`, add up to exactly the trace's duration.
+- The violations found are exactly the moments when the lines put a child at depth zero and its
+  parent at a depth above zero.
+- A chip's domains are in tree order: each comes after its parent, with only that parent's other
+  descendants between them. Its states are in order of depth, and no two domains, or two states,
+  share a name.
+- No picture is saved and no report is printed unless both inputs were read without a refusal.
 
-Only tested: reading the two files into a tree and spans, refusing mistakes, printing the tables,
-placing things along the time axis, and writing the rows, shades and marks into the SVG. The tests
-compare the report with a model that looks at each microsecond, read the SVG back, and run a million
-changes through the built program. Overflow and indexes are checked at run time where they aren't
-proved.
+Proved, about what's worked out for the picture:
+- The shade chosen for a deeper state is no lighter, in red, green or blue, than a shallower one's.
+  This rests on a table of shades that's checked when the program is built. That different depths
+  get different shades is only tested.
+- A strip is divided into blocks with no gap or overlap, and each span is in one of them, in order.
+  A block ends at the pixel for its last span's end, or one further right.
+- Every violation's pixels are marked, and at least two of them. No pixel is marked but a violation's
+  own, or those that widen it to two. A child's marks don't touch, and their counts add up to the
+  number of its violations.
+
+The proofs stop short of the files at both ends. These are only tested:
+- Reading the chip file's names, depths and indentation, and refusing its mistakes.
+- Splitting the trace file into lines and passing each one on, the messages and the exit codes.
+- Printing the tables, including each pair's count, total, first and longest violation.
+- All that's written into the SVG: the rows, blocks, shades and marks, the stacking of brief spans,
+  the tooltips, the axis, the legend and the picture's size.
+
+The tests generate chips of up to eight domains and eight states, with one root or several. They
+compare the report with a model that looks at each microsecond, and read the SVG back to compare its
+shapes with a model too. They check that nothing is cut off and no label is covered, taking a
+character to be 0.6 of the font's size wide; no test renders the picture. The fixed styling is
+compared with src/golden/small.svg, and a script runs a million changes through the built program.
+
+A claim says nothing about a run that panics. Overflow and indexes are checked at run time where they
+aren't proved.
