@@ -209,6 +209,16 @@ test "a trace may have comments, tabs, CR LF and a byte-order mark" with scenari
   })
 }
 
+test "a comment that ends in a lone CR doesn't hide the next line" with scenarios {
+  with_tool(() => {
+    write_file("trace", "0 soc on\n0 cpu on # boot\r5 soc off\n10 end\n")
+    expect residency() == refused(
+      1,
+      "trace:2: this line has a carriage return inside it; end lines with LF or CR LF",
+    )
+  })
+}
+
 test "damaged input is reported or refused, and never crashes" (
   is_chip: Bool,
   position: u16,
