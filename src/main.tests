@@ -219,6 +219,50 @@ test "a comment that ends in a lone CR doesn't hide the next line" with scenario
   })
 }
 
+table Ending | text: Str {
+  lf         | "\n"
+  cr_lf      | "\r\n"
+  cr_cr_lf   | "\r\r\n"
+  cr         | "\r"
+}
+
+// What follows the words on a line.
+data Tail { comment_size: u8?, ending: Ending }
+
+fn with_tails(file: Str, tails: [Tail]) -> Text {
+  var text = ""
+  for at, line in file.lines() {
+    tail = tails[at % tails.size]
+    comment = if tail.comment_size is some(size) { " #" + "# ".repeat(Int(size)) } else { "" }
+    text.add(line + comment + tail.ending.text)
+  }
+
+  text
+}
+
+test "comments and line endings never change the report or the picture" (
+  draft: Draft,
+  is_chip: Bool,
+  tails: [Tail; 3],
+) with scenarios {
+  sample = draft.sample(delays: [0, 1, 2, 3])
+  (file, text) = if is_chip { ("chip", sample.chip_file()) } else { ("trace", sample.trace_file()) }
+  is_cr_between_lines = tails.first_items(text.lines().size - 1).any(tail => tail.ending == :cr)
+  with_tool(() => {
+    write_file("chip", sample.chip_file())
+    write_file("trace", sample.trace_file())
+    plain = (residency(), read_file("out.svg"))
+    write_file(file, with_tails(text, tails))
+    write_file("out.svg", "old")
+    outcome = residency()
+    if is_cr_between_lines {
+      expect outcome.exit_code == 1 and outcome.stdout == "" and read_file("out.svg") == "old"
+    } else {
+      expect (outcome, read_file("out.svg")) == plain
+    }
+  })
+}
+
 test "damaged input is reported or refused, and never crashes" (
   is_chip: Bool,
   position: u16,
