@@ -28,6 +28,8 @@
 - Timestamps and depths are from 0 to 2^63 - 1.
 - A trace is refused if its time goes backward, it covers no time, it goes on after `end`, or it
   names a domain or a state that the chip lacks. Refused input leaves the picture's file untouched.
+- In either file, a carriage return in the middle of a line is refused, even in a comment. One at
+  either end of a trace's line is ignored.
 - A chip needs a state and a domain, and may have several roots. Siblings keep the file's order.
 - A name is case-sensitive and printable, and can't be listed twice. Any domain may use any state.
 - States are listed from the shallowest to the deepest, and those of equal depth share a shade.

@@ -51,8 +51,8 @@ It ends at its last timestamp, which may be on a line `TIME end`:
     30  soc off
     100 end
 
-Names are single words, and `#` starts a comment. A domain's time before its first line is reported
-as `(unknown)`, and is never part of a violation.
+Names are single words, `#` starts a comment, and lines end with LF or CR LF. A domain's time before
+its first line is reported as `(unknown)`, and is never part of a violation.
 
 ## The picture
 
@@ -65,8 +65,9 @@ times.
 
 Proved, about the numbers:
 - A trace's line is accepted exactly when it's blank, or has a valid time and the chip's names, keeps
-  time in order and doesn't follow `end`. Outside its comment it also has to be UTF-8. An accepted
-  line is recorded as the time, domain and state that it spells.
+  time in order and doesn't follow `end`. It also has to be UTF-8 outside its comment, with no
+  carriage return in its middle. An accepted line is recorded as the time, domain and state that it
+  spells.
 - A trace runs from its first timestamp to its last. Once its lines are accepted, it's refused only
   if that's no time at all.
 - At every microsecond, a domain's spans give the state on its last line at or before that time, or

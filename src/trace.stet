@@ -2,7 +2,7 @@
 // `TIME end`.
 import ./chip { Chip }
 import ./entries { Change, Entry, can_follow, spells, state_at, time_spent, words_of }
-import ./lines { Mistake, mistake }
+import ./lines { Mistake, is_readable, mistake }
 import ./timeline { Residency, Time, Timeline, boundary, is_in_state, time_in }
 
 // What a chip did. There's a timeline for each of its domains, and they all cover the same time.
@@ -183,8 +183,10 @@ pub fn Reader.add_line(edit self, line: [u8]) {
     @entries == old @entries
   }
 
+  claim if succeeds { is_readable(line) }
+
   // A line is only refused if it has a mistake.
-  claim if fails and line.cut('#').0.utf8() is not none {
+  claim if fails and is_readable(line) {
     words.size > 0 and every entry: Entry {
       not (spells(words, entry, @chip) and can_follow(old @entries, entry))
     }
