@@ -52,3 +52,8 @@ test "each mistake is refused with its line" {
   expect refusal("") == "0: it lists no states"
   expect refusal("[states]\non 0") == "0: it lists no domains"
 }
+
+test "a character that takes up no room doesn't indent a domain" {
+  expect refusal("[states]\non 0\n[domains]\nsoc\n{each("\r", "\u{c}")}radio")
+    == "5: 'radio' is indented with something other than spaces and tabs"
+}
