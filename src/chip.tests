@@ -38,6 +38,56 @@ test "a parent is the nearest row above that's indented less" (steps: List<u8>) 
   expect parents(with_domains(text)) == expected
 }
 
+// Where a name appears on a screen.
+fn column_after(indent: Str, tab_width: Int) -> Int {
+  var column = 0
+  for blank in indent.bytes {
+    match blank {
+      ' ' => column += 1
+      '\t' => column += tab_width - column % tab_width
+      '\r' => column = 0
+      else => {}
+    }
+  }
+
+  column
+}
+
+// Checks a chip with these indentations, and each that can be made by adding `more` rows to it.
+fn expect_nested_as_it_looks(indents: [Text], more: Int) {
+  row = indents.size - 1
+  text = List.filled_by(indents.size, at => "{indents[at]}d{at}\n").join("")
+  chip = with_domains(text) catch _ {
+    // Keeping the row above's indentation, or adding spaces and tabs to it, is never a mistake.
+    added = indents[row].strip_prefix(if row == 0 { "" } else { indents[row - 1][..] })
+    expect not (added is some(blanks) and blanks.bytes.all(blank => blank is ' ' | '\t'))
+    return
+  }
+
+  for tab_width in [1, 2, 4, 8] {
+    columns = indents.map(indent => column_after(indent, tab_width))
+    expect chip.domains[row].parent == columns.find_last_where(column => column < columns[row])
+  }
+
+  if more == 0 { return }
+  for indent in short_indents() { expect_nested_as_it_looks(indents + [indent], more - 1) }
+}
+
+fn short_indents() -> List<Text> {
+  blanks = [" ", "\t", "\r", "\u{c}"]
+  var indents: List<Text> = [""]
+  for first in blanks {
+    indents.push(first)
+    for second in blanks { indents.push(first + second) }
+  }
+
+  indents
+}
+
+test "a chip is nested the way it looks at any tab width, or else is refused" {
+  for indent in short_indents() { expect_nested_as_it_looks([indent], more: 3) }
+}
+
 test "each mistake is refused with its line" {
   expect refusal("on 0") == "1: expected [states] or [domains]"
   expect refusal("[states]\non") == "2: expected a state's name and its depth"
