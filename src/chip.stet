@@ -101,6 +101,10 @@ fn level_of(indent: Str, open: [Text]) -> Size? {
 fn Parser.add_domain(edit self, line: Str, line_number: Int) {
   [name] = line.words().list() else fail mistake(line_number, "expected one domain's name")
   indent = line.trim_suffix(name)
+  if not indent.bytes.all(blank => blank is ' ' | '\t') {
+    fail mistake(line_number, "'{name}' is indented with something other than spaces and tabs")
+  }
+
   level = level_of(indent, @indents) else fail mistake(
     line_number,
     "'{name}' doesn't line up with any domain that it could be beside",
