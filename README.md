@@ -79,7 +79,9 @@ Proved, about the numbers:
 - A chip's domains are in tree order: each comes after its parent, with only that parent's other
   descendants between them. Its states are in order of depth, and no two domains, or two states,
   share a name.
-- No picture is saved and no report is printed unless both inputs were read without a refusal.
+- No picture is saved and no report is printed unless both inputs were read to their ends without a
+  refusal. A run only succeeds if the picture and the report were both written, though the exit code
+  that says so is only tested.
 
 Proved, about what's worked out for the picture:
 - The shade chosen for a deeper state is no lighter, in red, green or blue, than a shallower one's.
@@ -103,6 +105,7 @@ compare the report with a model that looks at each microsecond, and read the SVG
 shapes with a model too. They check that nothing is cut off and no label is covered, taking a
 character to be 0.6 of the font's size wide; no test renders the picture. The fixed styling is
 compared with src/golden/small.svg, and a script runs a million changes through the built program.
+Other tests fill the disk, and make each call to it fail in turn.
 
 A claim says nothing about a run that panics. Overflow and indexes are checked at run time where they
 aren't proved.

@@ -28,6 +28,9 @@ fn read_trace(chip_file: Path, trace_file: Path) -> Trace {
   // No refusal is swallowed.
   claim if succeeds { chip.parse returned _ and trace.Reader.add_line never failed }
 
+  // Nor is a failed read, which would make part of a trace pass for all of it.
+  claim if succeeds { io.read returned _ and io.Reader.each_line returned _ }
+
   described = chip.parse(io.read(chip_file)) catch Mistake(e) { fail bad_input(chip_file, e) }
   var reader = trace.Reader(described)
   {
@@ -48,6 +51,11 @@ fn run(options: Options) {
   // Refused input leaves the picture's file untouched, and gets no report.
   claim before io.save_or_print(_, _) { read_trace returned _ }
   claim before io.with_stdout(_) { read_trace returned _ }
+
+  // Success means that the picture was saved and the report was printed.
+  claim if succeeds { io.save_or_print returned _ and io.with_stdout returned _ }
+
+  // Those are the only ways out.
   claim never uses files except [files.read, io.save_or_print]
   claim never uses Stdout except [io.save_or_print, io.with_stdout]
 

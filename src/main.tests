@@ -1,5 +1,7 @@
 // These tests run the real main on a simulated machine.
-import server/scenarios { CommandResult, read_file, run_command, start_command, write_file }
+import server/scenarios {
+  CommandResult, main_host, read_file, run_command, start_command, write_file,
+}
 import ./model { Draft, Sample }
 import ./samples { small_chip }
 
@@ -75,6 +77,34 @@ test "the picture never overwrites an input, and a failure to save it is reporte
       == refused(2, "{input}: the picture would overwrite an input")
     expect read_file("chip") == small_chip and read_file("trace") == small_trace
     expect run_command("chip trace -o x/out.svg") == refused(3, "x/out.svg: no such file or folder")
+  })
+}
+
+test "a full disk is reported, and the old picture is kept" with scenarios {
+  with_tool(() => {
+    write_file("out.svg", "old")
+    main_host().edit_disk(disk => { disk.free_bytes = 100 })
+    expect residency() == refused(3, "out.svg: the disk is full")
+    expect read_file("out.svg") == "old"
+  })
+}
+
+test "whichever call to the disk fails, there's the right report or none" with scenarios {
+  with_tool(() => {
+    // The comments make the trace take several reads, and the part before them is valid by itself.
+    write_file("trace", small_trace.replace("700 soc", "# padding\n".repeat(20_000) + "700 soc"))
+    (whole, drawn) = (residency(), read_file("out.svg"))
+    write_file("out.svg", "old")
+    main_host().edit_disk(disk => { disk.failing_calls = [each(0..40)] })
+    outcome = residency()
+    saved = read_file("out.svg")
+    match outcome.exit_code {
+      0 => expect outcome == whole and saved == drawn
+      2 => expect outcome.stdout == "" and saved == "old"
+      // The picture may already be in place when its folder's sync fails.
+      3 => expect outcome.stdout == "" and (saved == "old" or saved == drawn)
+      else => panic("exit code {outcome.exit_code}")
+    }
   })
 }
 
