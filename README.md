@@ -88,7 +88,8 @@ Proved, about what's worked out for the picture:
   This rests on a table of shades that's checked when the program is built. That different depths
   get different shades is only tested.
 - A strip is divided into blocks with no gap or overlap, and each span is in one of them, in order.
-  A block ends at the pixel for its last span's end, or one further right.
+  A block ends at the pixel for its last span's end, or one further right. A block with several
+  spans is at most two pixels wide.
 - Every violation's pixels are marked, and at least two of them. No pixel is marked but a violation's
   own, or those that widen it to two. A child's marks don't touch, and their counts add up to the
   number of its violations.

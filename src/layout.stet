@@ -62,6 +62,11 @@ pub fn Scale.blocks(self, spans: [Span]) -> List<Block> {
     0 <= block.right - place_of(self, boundary(@whole.from, spans, block.end)) <= 1
   }
 
+  // Spans only share a block if it's too narrow to draw them side by side.
+  claim every block in result {
+    block.end - block.first == 1 or block.right - block.left <= 2
+  }
+
   var blocks = List<Block>(), left = 0, first = 0
   for at, span in spans {
     spec place = place_of(self, boundary(@whole.from, spans, first))
@@ -75,6 +80,9 @@ pub fn Scale.blocks(self, spans: [Span]) -> List<Block> {
         and first == at
         and at < spans.size
         and place_of(self, spans[at].during.to) >= place + 2)
+
+    // A block only takes in a span of at most a column, while it has at most one itself.
+    invariant first == at or place_of(self, spans[at].during.to) <= place + 2
 
     so_far = Interval { from: spans[first].during.from, to: span.during.to }
     is_next_brief = spans.get(at + 1) is some(next) and not @is_legible(next.during)
