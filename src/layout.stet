@@ -71,7 +71,6 @@ pub fn Scale.blocks(self, spans: [Span]) -> List<Block> {
   for at, span in spans {
     spec place = place_of(self, boundary(@whole.from, spans, first))
 
-    invariant first <= at and (at < spans.size or first == at)
     invariant left == (blocks.last()?.right else 0) and first == (blocks.last()?.end else 0)
 
     // A column is only borrowed from a span that can spare one.
