@@ -3,12 +3,26 @@
 ## Open questions about the spec
 - **What state is a domain in before the trace first mentions it?** The spec doesn't say, and a
   guess could invent or hide a violation. That time is reported as `(unknown)`. It counts toward the
-  domain's total, and is never part of a violation.
+  domain's total, and is never part of a violation. So the report says "No violations" even if a
+  parent is never mentioned. It could instead say how much time it couldn't check.
 - **When does a trace end?** At its last timestamp. A closing line `TIME end` gives the last states
-  some time to run.
+  some time to run. Without one, a violation that begins on the last line lasts no time and isn't
+  reported, and a capture that was cut off reads as a shorter one. Requiring `end` would stop both,
+  but would refuse raw captures.
 - **Is a grandchild a child?** No: a domain is only compared with its own parent. An active domain
   under a sleeping grandparent still shows up, as a violation by one of the two pairs between them,
-  provided that the state of the domain in the middle is known.
+  provided that the state of the domain in the middle is known. If it isn't, nothing is reported,
+  although one of the pairs has to be in violation. The alternative is to compare a domain with its
+  nearest ancestor whose state is known.
+- **Should the picture favor brief states, or be true to area?** It favors brief ones. With 500
+  evenly spaced wakeups of 1 µs, half of a strip's columns are drawn as active. If more than 28
+  states share a block, some get no height, whatever their time. Drawing by time alone would hide
+  brief wakeups.
+- **Should `--out` be refused if it's where the report goes?** It isn't. `--out /dev/stdout` prints
+  the report after the SVG, which spoils it as XML, and `--out x > x` loses the report. Both exit
+  with 0. The report could go to standard error in that case.
+- **Should any names be reserved?** None are. A state called `(unknown)` or `(total)` gives the report
+  two columns of that name, and a misspelled `[section]` among the domains is read as a domain.
 
 ## Rules that must always hold
 1. A moment is called a violation exactly when a child is at depth zero and its parent's depth is

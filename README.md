@@ -28,7 +28,8 @@ sensors  accel      1     20  85000..85020  85000..85020
 ```
 
 It exits with 0 once it has reported, with or without violations; 1 for a mistake in an input; 2 for
-a wrong command line or a file that can't be read; and 3 if the output can't be written.
+a wrong command line or a file that can't be read; and 3 if the output can't be written. If the
+report goes to a pipe that's closed early, it ends quietly with 141.
 
 ## The inputs
 
@@ -57,9 +58,10 @@ its first line is reported as `(unknown)`, and is never part of a violation.
 ## The picture
 
 A violation puts red stripes and a red bar on the parent, and a paler bar on the child. A triangle
-points out a very thin one. Where spans are too brief to draw side by side, their states are stacked,
-each about as tall as its share of the time. In a browser, hover over a span or a bar for its exact
-times.
+points out a very thin one. Where spans are too brief to draw side by side, their states are stacked.
+Each gets a pixel of the strip's 28, as far as they go, and the rest are shared out by time. A lone
+brief span gets a whole column. So brief states look larger than they were: in a browser, hover over
+a span or a bar for its exact times.
 
 ## What's proved, and what's tested
 
@@ -86,7 +88,7 @@ Proved, about the numbers:
 Proved, about what's worked out for the picture:
 - The shade chosen for a deeper state is no lighter, in red, green or blue, than a shallower one's.
   This rests on a table of shades that's checked when the program is built. That different depths
-  get different shades is only tested.
+  get different shades is only tested, for up to 100 sleep depths. Beyond 128, two may share one.
 - A strip is divided into blocks with no gap or overlap, and each span is in one of them, in order.
   A block ends at the pixel for its last span's end, or one further right. A block with several
   spans is at most two pixels wide.
