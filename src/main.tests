@@ -50,6 +50,79 @@ test "it prints each domain's residency in every state, and the violations" with
   with_tool(() => { expect residency() == CommandResult { stdout } })
 }
 
+fn expect_report(domains: Str, trace_file: Str, stdout: Str) {
+  with_tool(() => {
+    write_file("chip", "[states]\nrun 0\nret 1\noff 2\n[domains]\n{domains}\n")
+    write_file("trace", trace_file)
+    expect residency() == CommandResult { stdout }
+  })
+}
+
+test "an unknown domain between a sleeping and an active one is no all-clear" with scenarios {
+  stdout = """
+    Residency in microseconds, from 0 to 100
+
+    domain    run  ret  off  (unknown)  (total)
+    soc         0    0  100          0      100
+      cpu       0    0    0        100      100
+        core  100    0    0          0      100
+
+    No violations in the time that could be checked
+
+    Unchecked, where an unknown state could hide a violation
+
+    parent  child  total
+    soc     cpu      100
+    cpu     core     100
+
+    """
+  expect_report("soc\n  cpu\n    core", "0 soc off\n0 core run\n100 end\n", stdout)
+}
+
+test "under an unknown parent, a child is unchecked unless it's asleep" with scenarios {
+  stdout = """
+    Residency in microseconds, from 1000 to 1100
+
+    domain   run  ret  off  (unknown)  (total)
+    soc        0    0    0        100      100
+      cpu     30   60    0         10      100
+      radio    5    0   95          0      100
+
+    No violations in the time that could be checked
+
+    Unchecked, where an unknown state could hide a violation
+
+    parent  child  total
+    soc     cpu       40
+    soc     radio      5
+
+    """
+  expect_report(
+    "soc\n  cpu\n  radio",
+    "1000 radio off\n1010 cpu run\n1040 cpu ret\n1070 radio run\n1075 radio off\n1100 end\n",
+    stdout,
+  )
+}
+
+test "unknown time that can't hide a violation is still an all-clear" with scenarios {
+  stdout = """
+    Residency in microseconds, from 0 to 50
+
+    domain     run  ret  off  (unknown)  (total)
+    soc         30    0    0         20       50
+      core[0]    0    0   50          0       50
+      core[1]   20   30    0          0       50
+
+    No violations
+
+    """
+  expect_report(
+    "soc\n  core[0]\n  core[1]",
+    "0 core[0] off\n0 core[1] ret\n20 soc run\n30 core[1] run\n50 end\n",
+    stdout,
+  )
+}
+
 test "bad input is named, and nothing is reported" with scenarios {
   with_tool(() => {
     write_file("typo", "0 soc on\n5 \u{1b}soc off\n")
