@@ -35,6 +35,8 @@ fn residency_table(recorded: Trace) -> Text {
 
 // There's a line for each pair of domains, since one bug can repeat a million times in a trace.
 fn violation_table(recorded: Trace) -> Text {
+  claim if result == "No violations\n" { violations.rules_out_violations(recorded) }
+
   domains = recorded.chip.domains
   var rows: List<List<Text>> = [["parent", "child", "count", "total", "first", "longest"]]
   for row, domain in domains {

@@ -37,6 +37,23 @@ pub spec fn is_violated_at(recorded: Trace, child: Int, time: Int) -> Bool {
     and (chip.states.get(above)?.depth else 0) > 0
 }
 
+// Whether the lines leave it open that a domain was in `state`.
+spec fn may_be_in(recorded: Trace, row: Int, state: Int, time: Int) -> Bool {
+  (state_at(recorded.entries, row, time) else state) == state
+}
+
+// Whether there would be no violation, whatever states filled the unknown time.
+pub spec fn rules_out_violations(recorded: Trace) -> Bool {
+  states = recorded.chip.states
+  every child, domain in recorded.chip.domains {
+    every time in recorded.start..recorded.end {
+      not (domain.parent is some(parent)
+        and (any at, state in states { state.depth == 0 and may_be_in(recorded, child, at, time) })
+        and any at, state in states { state.depth > 0 and may_be_in(recorded, parent, at, time) })
+    }
+  }
+}
+
 // Returns the intervals in which the domain in `row` is active under its sleeping parent.
 pub fn of_child(recorded: Trace, row: Size) -> List<Interval> {
   require row < recorded.timelines.size
