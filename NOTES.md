@@ -1,19 +1,10 @@
 # Notes
 
 ## Open questions about the spec
-- **What state is a domain in before the trace first mentions it?** The spec doesn't say, and a
-  guess could invent or hide a violation. That time is reported as `(unknown)`. It counts toward the
-  domain's total, and is never part of a violation. So the report says "No violations" even if a
-  parent is never mentioned. It could instead say how much time it couldn't check.
 - **When does a trace end?** At its last timestamp. A closing line `TIME end` gives the last states
   some time to run. Without one, a violation that begins on the last line lasts no time and isn't
   reported, and a capture that was cut off reads as a shorter one. Requiring `end` would stop both,
   but would refuse raw captures.
-- **Is a grandchild a child?** No: a domain is only compared with its own parent. An active domain
-  under a sleeping grandparent still shows up, as a violation by one of the two pairs between them,
-  provided that the state of the domain in the middle is known. If it isn't, nothing is reported,
-  although one of the pairs has to be in violation. The alternative is to compare a domain with its
-  nearest ancestor whose state is known.
 - **Should the picture favor brief states, or be true to area?** It favors brief ones. With 500
   evenly spaced wakeups of 1 µs, half of a strip's columns are drawn as active. If more than 28
   states share a block, some get no height, whatever their time. Drawing by time alone would hide
@@ -33,6 +24,9 @@
 5. A deeper state is never shaded lighter than a shallower one.
 6. No violation is too brief to see in the picture.
 7. A mistake in the input is refused, and never turned into a plausible report.
+8. A bare "No violations" means that there would be none whatever states filled the unknown time.
+9. A pair's microsecond is unchecked exactly when either domain is unknown, unless the parent is
+   known to be active or the child is known to be asleep. It's never counted as a violation.
 
 ## Other rules
 - Changes at one timestamp take effect together. A domain's last one holds, and a state that lasts

@@ -55,6 +55,23 @@ It ends at its last timestamp, which may be on a line `TIME end`:
 Names are single words, `#` starts a comment, and lines end with LF or CR LF. A domain's time before
 its first line is reported as `(unknown)`, and is never part of a violation.
 
+## What a trace can't show
+
+A domain is only compared with its own parent. A microsecond is *unchecked* when either of the two
+is unknown, unless the parent is known to be active or the child is known to be asleep. Pairs with
+such time are listed after the violations, in the children's tree order:
+
+```
+No violations in the time that could be checked
+
+Unchecked, where an unknown state could hide a violation
+
+parent  child  total
+soc     cpu       40
+```
+
+The report only says a bare `No violations` if it has nothing to list.
+
 ## The picture
 
 A violation puts red stripes and a red bar on the parent, and a paler bar on the child. A triangle

@@ -231,12 +231,36 @@ fn model_violation_lines(sample: Sample) -> List<Text> {
     expected.push("{sample.domains[parent].name} {child.name} {runs.size} {times}")
   }
 
-  if expected.is_empty() { return ["", "No violations"] }
+  if expected.is_empty() { return [] }
   headings: List<Text> = [
     "",
     "Violations, where a parent slept while its child was active",
     "",
     "parent child count total first longest",
+  ]
+  headings + expected
+}
+
+fn model_unchecked_lines(sample: Sample) -> List<Text> {
+  var expected = List<Text>()
+  for row, child in sample.domains {
+    parent = child.parent else continue
+    var total = 0
+    for moment in sample.start..sample.end {
+      if sample.is_unchecked_at(row, moment) { total += 1 }
+    }
+
+    if total > 0 {
+      expected.push("{sample.domains[parent].name} {child.name} {total}")
+    }
+  }
+
+  if expected.is_empty() { return [] }
+  headings: List<Text> = [
+    "",
+    "Unchecked, where an unknown state could hide a violation",
+    "",
+    "parent child total",
   ]
   headings + expected
 }
@@ -260,7 +284,20 @@ fn model_report(sample: Sample) -> List<Text> {
     expected.push("{line} {sample.end - sample.start}")
   }
 
-  expected + model_violation_lines(sample)
+  violated = model_violation_lines(sample)
+  doubts = model_unchecked_lines(sample)
+  if violated.is_empty() {
+    expected.push("")
+    expected.push(
+      if doubts.is_empty() {
+        "No violations"
+      } else {
+        "No violations in the time that could be checked"
+      }
+    )
+  }
+
+  expected + violated + doubts
 }
 
 // Keeps a line's indentation, and leaves one space between its columns.

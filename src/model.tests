@@ -115,6 +115,14 @@ pub fn Sample.is_violated_at(self, child: Int, moment: Int) -> Bool {
   @states[below].depth == 0 and @states[above].depth > 0
 }
 
+pub fn Sample.is_unchecked_at(self, child: Int, moment: Int) -> Bool {
+  parent = @domains[child].parent else return false
+  (above, below) = (@state_at(parent, moment), @state_at(child, moment))
+  is_parent_active = above is some(state) and @states[state].depth == 0
+  is_child_asleep = below is some(state) and @states[state].depth > 0
+  (above is none or below is none) and not is_parent_active and not is_child_asleep
+}
+
 // The times from `from` up to `to` at which anything can change, and then `to`.
 pub fn Sample.edges(self, from: Int, to: Int) -> List<Int> {
   var edges: List<Int> = [from]

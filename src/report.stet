@@ -1,13 +1,14 @@
 // The text that the command prints.
 import unicode { Align }
+import ./timeline { Interval }
 import ./trace { Trace }
-import ./violations
+import ./violations { is_clear, rules_out_violations }
 
 pub fn text(recorded: Trace) -> Text {
   "Residency in microseconds, from {recorded.start} to {recorded.end}\n\n"
     + residency_table(recorded)
     + "\n"
-    + violation_table(recorded)
+    + findings(recorded)
 }
 
 // The last headings are in parentheses, to tell them from a state called "unknown" or "total".
@@ -34,28 +35,52 @@ fn residency_table(recorded: Trace) -> Text {
 }
 
 // There's a line for each pair of domains, since one bug can repeat a million times in a trace.
-fn violation_table(recorded: Trace) -> Text {
-  claim if result == "No violations\n" { violations.rules_out_violations(recorded) }
+fn findings(recorded: Trace) -> Text {
+  claim if result == "No violations\n" { rules_out_violations(recorded) }
+  claim (result == "No violations\n")
+    == every child in 0..recorded.chip.domains.size { is_clear(recorded, child) }
 
   domains = recorded.chip.domains
-  var rows: List<List<Text>> = [["parent", "child", "count", "total", "first", "longest"]]
+  var violated: List<List<Text>> = [["parent", "child", "count", "total", "first", "longest"]]
+  var unchecked: List<List<Text>> = [["parent", "child", "total"]]
   for row, domain in domains {
+    invariant violated.size >= 1 and unchecked.size >= 1
+    invariant (violated.size == 1 and unchecked.size == 1)
+      == every child in 0..row { is_clear(recorded, child) }
+
     parent = domain.parent else continue
+    pair: List<Text> = [domains[parent].name, domain.name]
     found = violations.of_child(recorded, row)
-    longest = found.max_by(interval => interval.length()) else continue
-    rows.push([
-      domains[parent].name,
-      domain.name,
-      "{found.size}",
-      "{found.sum(interval => interval.length())}",
-      "{found[0].from}..{found[0].to}",
-      "{longest.from}..{longest.to}",
-    ])
+    if not found.violations.is_empty() { violated.push(pair + summary(found.violations)) }
+    if found.unchecked > 0 { unchecked.push(pair + ["{found.unchecked}"]) }
   }
 
-  if rows.size == 1 { return "No violations\n" }
-  "Violations, where a parent slept while its child was active\n\n"
-    + format_table(rows, name_columns: 2)
+  var doubts = ""
+  if unchecked.size > 1 {
+    doubts.add("\nUnchecked, where an unknown state could hide a violation\n\n")
+    doubts.add(format_table(unchecked, name_columns: 2))
+  }
+
+  if violated.size > 1 {
+    "Violations, where a parent slept while its child was active\n\n"
+      + format_table(violated, name_columns: 2)
+      + doubts
+  } else if doubts.is_empty() {
+    "No violations\n"
+  } else {
+    "No violations in the time that could be checked\n" + doubts
+  }
+}
+
+// The count, the total, the first and the longest of a pair's violations.
+fn summary(found: [Interval]) -> List<Text> {
+  longest = found.max_by(interval => interval.length()) else panic("there's a violation")
+  [
+    "{found.size}",
+    "{found.sum(interval => interval.length())}",
+    "{found[0].from}..{found[0].to}",
+    "{longest.from}..{longest.to}",
+  ]
 }
 
 // Aligns the names in the first columns to the left, and the numbers after them to the right.

@@ -1,4 +1,5 @@
-// Finds the times when a domain is active although its parent is asleep.
+// Finds the times when a domain is active although its parent is asleep, and the times when the
+// trace can't tell.
 import ./chip { State }
 import ./entries { state_at }
 import ./timeline { Interval, Span, Timeline, covers, is_in_state }
@@ -37,6 +38,34 @@ pub spec fn is_violated_at(recorded: Trace, child: Int, time: Int) -> Bool {
     and (chip.states.get(above)?.depth else 0) > 0
 }
 
+// The depth that the lines give a domain, or -1 if its state isn't known.
+spec fn depth_at(recorded: Trace, row: Int, time: Int) -> Int {
+  state = state_at(recorded.entries, row, time) else return -1
+  recorded.chip.states.get(state)?.depth else -1
+}
+
+// Either is unknown, unless the parent is known to be active or the child is known to be asleep.
+spec fn is_unchecked(parent_depth: Int, child_depth: Int) -> Bool {
+  (parent_depth == -1 or child_depth == -1) and not (parent_depth == 0 or child_depth > 0)
+}
+
+spec fn is_unchecked_at(recorded: Trace, child: Int, time: Int) -> Bool {
+  recorded.chip.domains.get(child)?.parent is some(parent)
+    and is_unchecked(depth_at(recorded, parent, time), depth_at(recorded, child, time))
+}
+
+// How many of a pair's microseconds before `until` are unchecked.
+spec fn unchecked_time(recorded: Trace, child: Int, until: Int) -> Int {
+  range_list(recorded.start, until).count(time => is_unchecked_at(recorded, child, time))
+}
+
+// Whether there's nothing to report about a domain and its parent.
+pub spec fn is_clear(recorded: Trace, child: Int) -> Bool {
+  every time in recorded.start..recorded.end {
+    not is_violated_at(recorded, child, time) and not is_unchecked_at(recorded, child, time)
+  }
+}
+
 // Whether the lines leave it open that a domain was in `state`.
 spec fn may_be_in(recorded: Trace, row: Int, state: Int, time: Int) -> Bool {
   (state_at(recorded.entries, row, time) else state) == state
@@ -54,41 +83,39 @@ pub spec fn rules_out_violations(recorded: Trace) -> Bool {
   }
 }
 
-// Returns the intervals in which the domain in `row` is active under its sleeping parent.
-pub fn of_child(recorded: Trace, row: Size) -> List<Interval> {
+// When a child was active under its sleeping parent, and for how many microseconds an unknown state
+// could hide that it was.
+pub data Findings { violations: List<Interval> = [], unchecked: Int = 0 }
+
+// Compares the domain in `row` with its parent. It walks both timelines at once, stopping wherever
+// either of them changes.
+pub fn of_child(recorded: Trace, row: Size) -> Findings {
   require row < recorded.timelines.size
-  claim are_separate(result)
+  claim are_separate(result.violations)
   claim every time: Int {
-    includes(result, time)
+    includes(result.violations, time)
       == (recorded.chip.domains[row].parent is some(parent)
         and is_active_at(recorded.timelines[row], recorded.chip.states, time)
         and is_asleep_at(recorded.timelines[parent], recorded.chip.states, time))
   }
 
   claim every time: Int {
-    includes(result, time) == is_violated_at(recorded, row, time)
+    includes(result.violations, time) == is_violated_at(recorded, row, time)
   }
 
-  parent = recorded.chip.domains[row].parent else return []
-  between(recorded.timelines[parent], recorded.timelines[row], recorded.chip.states)
-}
+  claim result.unchecked == unchecked_time(recorded, row, recorded.end)
+  claim is_clear(recorded, row) == (result.violations.is_empty() and result.unchecked == 0)
 
-fn is_violation(parent: Span, child: Span, states: [State]) -> Bool {
-  parent_state = parent.state else return false
-  child_state = child.state else return false
-  states[child_state].depth == 0 and states[parent_state].depth > 0
-}
-
-// Walks both timelines at once, stopping wherever either of them changes.
-fn between(parent: Timeline, child: Timeline, states: [State]) -> List<Interval> {
-  require parent.start == child.start and parent.end == child.end
-  claim are_separate(result)
+  // Unchecked time is never counted as a violation.
   claim every time: Int {
-    includes(result, time)
-      == (is_active_at(child, states, time) and is_asleep_at(parent, states, time))
+    not (is_unchecked_at(recorded, row, time) and includes(result.violations, time))
   }
 
-  var found = List<Interval>(), now = parent.start, in_parent = 0, in_child = 0
+  parent_row = recorded.chip.domains[row].parent else return Findings {}
+  parent = recorded.timelines[parent_row]
+  child = recorded.timelines[row]
+  states = recorded.chip.states
+  var found = List<Interval>(), unchecked = 0, now = parent.start, in_parent = 0, in_child = 0
   while now < parent.end {
     invariant if now < parent.end {
       in_parent < parent.spans.size
@@ -102,16 +129,44 @@ fn between(parent: Timeline, child: Timeline, states: [State]) -> List<Interval>
         == (time < now and is_active_at(child, states, time) and is_asleep_at(parent, states, time))
     }
 
+    invariant parent.start <= now <= parent.end and unchecked == unchecked_time(recorded, row, now)
+    invariant (unchecked > 0)
+      == any time in recorded.start..now { is_unchecked_at(recorded, row, time) }
+
     above = parent.spans[in_parent]
     below = child.spans[in_child]
     next = min(above.during.to, below.during.to)
-    if is_violation(above, below, states) { add(edit found, Interval { from: now, to: next }) }
+    proof range_list_join(recorded.start, now, next)
+    prove every time in now..next {
+      state_at(recorded.entries, parent_row, time) == above.state
+        and state_at(recorded.entries, row, time) == below.state
+    }
+
+    match judge(above.state, below.state, states) {
+      :fine => {}
+      :violation => add(edit found, Interval { from: now, to: next })
+      :unchecked => unchecked += next - now
+    }
+
     if above.during.to == next { in_parent += 1 }
     if below.during.to == next { in_child += 1 }
     now = next
   }
 
-  found
+  prove every time: Int { includes(found, time) == is_violated_at(recorded, row, time) }
+  prove if found.first() is some(first) {
+    includes(found, first.from) and is_violated_at(recorded, row, first.from)
+  }
+
+  Findings { violations: found, unchecked }
+}
+
+type Verdict = fine | violation | unchecked
+
+fn judge(parent: Size?, child: Size?, states: [State]) -> Verdict {
+  if parent is some(state) and states[state].depth == 0 { return :fine }
+  if child is some(state) and states[state].depth > 0 { return :fine }
+  if parent is none or child is none { :unchecked } else { :violation }
 }
 
 // Joins the interval to the last one if they touch, as when a parent goes from one sleep state to

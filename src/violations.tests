@@ -4,7 +4,9 @@ const cpu = 1
 const core = 2
 
 fn found(text: Str, row: Size) -> Text {
-  of_child(read_trace(text), row).map(interval => "{interval.from}..{interval.to}").join(" ")
+  of_child(read_trace(text), row).violations
+    .map(interval => "{interval.from}..{interval.to}")
+    .join(" ")
 }
 
 test "a violation lasts while the child is active and the parent sleeps" {
@@ -32,4 +34,21 @@ test "an unknown state is neither active nor asleep" {
 test "a domain is only compared with its own parent" {
   text = "0 soc off\n0 cpu on\n0 core on\n4 cpu off\n9 end"
   expect [found(text, 0), found(text, cpu), found(text, core)] == ["", "0..4", "4..9"]
+}
+
+test "an unknown state can't hide a violation under an active parent, or over a sleeping child" {
+  (lines, unchecked) = each(
+    ("", 9),
+    ("0 soc nap\n", 9),
+    ("0 cpu boost\n", 9),
+    ("0 soc boost\n", 0),
+    ("0 cpu nap\n", 0),
+    ("0 soc off\n4 cpu on\n", 4),
+  )
+  expect of_child(read_trace("0 gpu off\n{lines}9 end"), cpu).unchecked == unchecked
+}
+
+test "the longest possible trace can be unchecked throughout" {
+  expect of_child(read_trace("0 soc off\n{Int.max_value()} end"), cpu)
+    == Findings { unchecked: Int.max_value() }
 }
