@@ -123,6 +123,75 @@ test "unknown time that can't hide a violation is still an all-clear" with scena
   )
 }
 
+test "a capture that stops as the parent falls asleep is no all-clear" with scenarios {
+  stdout = """
+    Residency in microseconds, from 0 to 100
+
+    domain  run  ret  off  (total)
+    soc     100    0    0      100
+      cpu   100    0    0      100
+
+    No violations in the time that could be checked
+
+    The trace ends with soc asleep and cpu active
+
+    """
+  closing = each("", "100 end\n")
+  expect_report("soc\n  cpu", "0 soc run\n0 cpu run\n100 soc off\n{closing}", stdout)
+}
+
+test "violations come first, then unchecked time, then how the trace ends" with scenarios {
+  stdout = """
+    Residency in microseconds, from 0 to 90
+
+    domain    run  ret  off  (unknown)  (total)
+    soc        40   20   30          0       90
+      cpu      90    0    0          0       90
+        core   90    0    0          0       90
+      radio    20    0   70          0       90
+      uart      0    0   75         15       90
+
+    Violations, where a parent slept while its child was active
+
+    parent  child  count  total   first  longest
+    soc     cpu        2     50   0..20   60..90
+    soc     radio      1     20  70..90   70..90
+
+    Unchecked, where an unknown state could hide a violation
+
+    parent  child  total
+    soc     uart      15
+
+    The trace ends with cpu asleep and core active
+    The trace ends with soc asleep and radio active
+    The trace ends with soc asleep and uart active
+
+    """
+  expect_report(
+    "soc\n  cpu\n    core\n  radio\n  uart",
+    "0 soc ret\n0 cpu run\n0 core run\n0 radio off\n15 uart off\n20 soc run\n60 soc off\n"
+      + "70 radio run\n90 cpu off\n90 uart run\n90 end\n",
+    stdout,
+  )
+}
+
+test "a violation that the last line puts right isn't how the trace ends" with scenarios {
+  stdout = """
+    Residency in microseconds, from 0 to 40
+
+    domain  run  ret  off  (total)
+    soc       0    0   40       40
+      cpu    40    0    0       40
+
+    Violations, where a parent slept while its child was active
+
+    parent  child  count  total  first  longest
+    soc     cpu        1     40  0..40    0..40
+
+    """
+  expect_report("soc\n  cpu", "0 soc off\n0 cpu run\n40 cpu off\n", stdout)
+}
+
 test "bad input is named, and nothing is reported" with scenarios {
   with_tool(() => {
     write_file("typo", "0 soc on\n5 \u{1b}soc off\n")
