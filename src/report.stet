@@ -2,7 +2,7 @@
 import unicode { Align }
 import ./timeline { Interval }
 import ./trace { Trace }
-import ./violations { is_clear, rules_out_violations }
+import ./violations { ends_in_violation, is_clear, rules_out_violations }
 
 pub fn text(recorded: Trace) -> Text {
   "Residency in microseconds, from {recorded.start} to {recorded.end}\n\n"
@@ -37,6 +37,10 @@ fn residency_table(recorded: Trace) -> Text {
 // There's a line for each pair of domains, since one bug can repeat a million times in a trace.
 fn findings(recorded: Trace) -> Text {
   claim if result == "No violations\n" { rules_out_violations(recorded) }
+  claim if result == "No violations\n" {
+    every child in 0..recorded.chip.domains.size { not ends_in_violation(recorded, child) }
+  }
+
   claim (result == "No violations\n")
     == every child in 0..recorded.chip.domains.size { is_clear(recorded, child) }
 

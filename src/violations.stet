@@ -59,6 +59,13 @@ spec fn unchecked_time(recorded: Trace, child: Int, until: Int) -> Int {
   range_list(recorded.start, until).count(time => is_unchecked_at(recorded, child, time))
 }
 
+// Whether a child is active under its sleeping parent once all the lines have taken effect.
+pub spec fn ends_in_violation(recorded: Trace, child: Int) -> Bool {
+  recorded.chip.domains.get(child)?.parent is some(parent)
+    and depth_at(recorded, child, recorded.end) == 0
+    and depth_at(recorded, parent, recorded.end) > 0
+}
+
 // Whether there's nothing to report about a domain and its parent.
 pub spec fn is_clear(recorded: Trace, child: Int) -> Bool {
   every time in recorded.start..recorded.end {
