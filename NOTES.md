@@ -1,10 +1,10 @@
 # Notes
 
 ## Open questions about the spec
-- **When does a trace end?** At its last timestamp. A closing line `TIME end` gives the last states
-  some time to run. Without one, a violation that begins on the last line lasts no time and isn't
-  reported, and a capture that was cut off reads as a shorter one. Requiring `end` would stop both,
-  but would refuse raw captures.
+- **Should a trace that ends with a parent asleep over an unknown child get a bare "No violations"?**
+  It does, if the parent only falls asleep at the last timestamp: no microsecond is unchecked, and
+  the child isn't known to be active. So does one whose last line wakes a child of an unknown parent.
+  A hang could hide there, and the report could list such pairs too.
 - **Should the picture favor brief states, or be true to area?** It favors brief ones. With 500
   evenly spaced wakeups of 1 µs, half of a strip's columns are drawn as active. If more than 28
   states share a block, some get no height, whatever their time. Drawing by time alone would hide
@@ -24,7 +24,8 @@
 5. A deeper state is never shaded lighter than a shallower one.
 6. No violation is too brief to see in the picture.
 7. A mistake in the input is refused, and never turned into a plausible report.
-8. A bare "No violations" means that there would be none whatever states filled the unknown time.
+8. A bare "No violations" means that there would be none whatever states filled the unknown time,
+   and that the trace doesn't end with a parent asleep over an active child.
 9. A pair's microsecond is unchecked exactly when either domain is unknown, unless the parent is
    known to be active or the child is known to be asleep. It's never counted as a violation.
 

@@ -70,7 +70,9 @@ parent  child  total
 soc     cpu       40
 ```
 
-The report only says a bare `No violations` if it has nothing to list.
+Last comes a line such as `The trace ends with soc asleep and cpu active` for each pair that's left
+so once all the lines have taken effect, with or without `end`. That's how a capture looks when the
+violation hangs the chip. The report only says a bare `No violations` if it has nothing to list.
 
 ## The picture
 

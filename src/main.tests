@@ -334,6 +334,20 @@ fn model_unchecked_lines(sample: Sample) -> List<Text> {
   headings + expected
 }
 
+fn model_ending_lines(sample: Sample) -> List<Text> {
+  var expected = List<Text>()
+  for row, child in sample.domains {
+    parent = child.parent else continue
+    if not sample.is_violated_at(row, sample.end) { continue }
+    if expected.is_empty() { expected.push("") }
+    expected.push(
+      "The trace ends with {sample.domains[parent].name} asleep and {child.name} active"
+    )
+  }
+
+  expected
+}
+
 fn model_report(sample: Sample) -> List<Text> {
   states = sample.shallowest_first()
   names = states.map(state => copy sample.states[state].name).join(" ")
@@ -354,7 +368,7 @@ fn model_report(sample: Sample) -> List<Text> {
   }
 
   violated = model_violation_lines(sample)
-  doubts = model_unchecked_lines(sample)
+  doubts = model_unchecked_lines(sample) + model_ending_lines(sample)
   if violated.is_empty() {
     expected.push("")
     expected.push(

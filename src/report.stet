@@ -47,9 +47,10 @@ fn findings(recorded: Trace) -> Text {
   domains = recorded.chip.domains
   var violated: List<List<Text>> = [["parent", "child", "count", "total", "first", "longest"]]
   var unchecked: List<List<Text>> = [["parent", "child", "total"]]
+  var endings = ""
   for row, domain in domains {
     invariant violated.size >= 1 and unchecked.size >= 1
-    invariant (violated.size == 1 and unchecked.size == 1)
+    invariant (violated.size == 1 and unchecked.size == 1 and endings.is_empty())
       == every child in 0..row { is_clear(recorded, child) }
 
     parent = domain.parent else continue
@@ -57,6 +58,9 @@ fn findings(recorded: Trace) -> Text {
     found = violations.of_child(recorded, row)
     if not found.violations.is_empty() { violated.push(pair + summary(found.violations)) }
     if found.unchecked > 0 { unchecked.push(pair + ["{found.unchecked}"]) }
+    if found.ends_in_violation {
+      endings.add("The trace ends with {domains[parent].name} asleep and {domain.name} active\n")
+    }
   }
 
   var doubts = ""
@@ -64,6 +68,8 @@ fn findings(recorded: Trace) -> Text {
     doubts.add("\nUnchecked, where an unknown state could hide a violation\n\n")
     doubts.add(format_table(unchecked, name_columns: 2))
   }
+
+  if not endings.is_empty() { doubts.add("\n" + endings) }
 
   if violated.size > 1 {
     "Violations, where a parent slept while its child was active\n\n"

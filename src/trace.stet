@@ -6,17 +6,21 @@ import ./lines { Mistake, is_readable, mistake }
 import ./timeline { Residency, Time, Timeline, boundary, is_in_state, time_in }
 
 // What a chip did. There's a timeline for each of its domains, and they all cover the same time.
+// `final_states` includes the changes at `end`, which last no time and so are in no timeline.
 pub type Trace {
   pub readonly chip: Chip,
   pub readonly start: Time,
   pub readonly end: Time,
   pub readonly timelines: List<Timeline>,
+  pub readonly final_states: List<Size?>,
   pub readonly entries: ProofOnly<List<Entry>>,
 }
   claim @start < @end and @timelines.size == @chip.domains.size
   claim every history in @timelines { history.start == @start and history.end == @end }
   claim runs_between(@entries, @start, @end)
   claim every row, history in @timelines { agrees_with(history, @entries, row) }
+  claim @final_states.size == @chip.domains.size
+  claim every row, state in @final_states { state == state_at(@entries, row, @end) }
 
 // The first line is at `start`, and the last is at `end`.
 pub spec fn runs_between(entries: [Entry], start: Int, end: Int) -> Bool {
@@ -222,5 +226,6 @@ pub fn Reader.finish(take self) -> Trace {
     timelines.push(replace(edit track.history, Timeline(start)))
   }
 
-  Trace { chip: take @chip, start, end, timelines, entries: @entries }
+  final_states = @tracks.map(track => track.state)
+  Trace { chip: take @chip, start, end, timelines, final_states, entries: @entries }
 }

@@ -68,7 +68,7 @@ pub spec fn ends_in_violation(recorded: Trace, child: Int) -> Bool {
 
 // Whether there's nothing to report about a domain and its parent.
 pub spec fn is_clear(recorded: Trace, child: Int) -> Bool {
-  every time in recorded.start..recorded.end {
+  not ends_in_violation(recorded, child) and every time in recorded.start..recorded.end {
     not is_violated_at(recorded, child, time) and not is_unchecked_at(recorded, child, time)
   }
 }
@@ -90,9 +90,12 @@ pub spec fn rules_out_violations(recorded: Trace) -> Bool {
   }
 }
 
-// When a child was active under its sleeping parent, and for how many microseconds an unknown state
-// could hide that it was.
-pub data Findings { violations: List<Interval> = [], unchecked: Int = 0 }
+// What a trace shows of a domain and its parent.
+pub data Findings {
+  violations: List<Interval> = [],
+  unchecked: Int = 0,  // microseconds in which an unknown state could hide a violation
+  ends_in_violation: Bool = false,
+}
 
 // Compares the domain in `row` with its parent. It walks both timelines at once, stopping wherever
 // either of them changes.
@@ -111,7 +114,9 @@ pub fn of_child(recorded: Trace, row: Size) -> Findings {
   }
 
   claim result.unchecked == unchecked_time(recorded, row, recorded.end)
-  claim is_clear(recorded, row) == (result.violations.is_empty() and result.unchecked == 0)
+  claim result.ends_in_violation == ends_in_violation(recorded, row)
+  claim is_clear(recorded, row)
+    == (result.violations.is_empty() and result.unchecked == 0 and not result.ends_in_violation)
 
   // Unchecked time is never counted as a violation.
   claim every time: Int {
@@ -165,7 +170,8 @@ pub fn of_child(recorded: Trace, row: Size) -> Findings {
     includes(found, first.from) and is_violated_at(recorded, row, first.from)
   }
 
-  Findings { violations: found, unchecked }
+  ending = judge(recorded.final_states[parent_row], recorded.final_states[row], states)
+  Findings { violations: found, unchecked, ends_in_violation: ending == :violation }
 }
 
 type Verdict = fine | violation | unchecked

@@ -52,3 +52,14 @@ test "the longest possible trace can be unchecked throughout" {
   expect of_child(read_trace("0 soc off\n{Int.max_value()} end"), cpu)
     == Findings { unchecked: Int.max_value() }
 }
+
+test "how a trace ends goes by each domain's last line, and needs both states to be known" {
+  (lines, expected) = each(
+    ("0 cpu on\n9 soc on\n9 soc off", true),
+    ("0 cpu on\n9 soc off\n9 soc on", false),
+    ("0 soc off\n0 cpu on\n9 end", true),
+    ("0 soc on\n9 soc off", false),
+    ("0 cpu off\n9 cpu on", false),
+  )
+  expect of_child(read_trace(lines), cpu).ends_in_violation == expected
+}

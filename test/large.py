@@ -36,7 +36,7 @@ with open("trace", "w") as trace:
 
 command = [os.environ["PROGRAM"], "chip", "trace", "--out", "out.svg"]
 report = subprocess.run(command, check=True, capture_output=True, text=True).stdout
-_, table, _, violations = [
+_, table, _, violations, *endings = [
     [line.split() for line in part.splitlines()] for part in report.split("\n\n")
 ]
 assert table[1:] == [
@@ -53,6 +53,11 @@ assert violations[1:] == [
     ]
     for domain, found in runs.items()
     if found
+]
+assert sum(endings, []) == [
+    f"The trace ends with {parent} asleep and {domain} active".split()
+    for domain, parent in PARENTS.items()
+    if parent and STATES[current[domain]] == 0 and STATES[current[parent]] > 0
 ]
 
 # The picture is well-formed and stays small, and its tooltips account for every microsecond
