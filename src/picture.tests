@@ -38,6 +38,45 @@ test "spans that share a column are stacked by their share of its time" {
     == "500,0 1x2 {active} 500,2 1x26 {off}"
 }
 
+// The bands of a domain that wakes for `length` µs in every `period`, the first time at `phase`.
+fn wakeups(length: Int, period: Int, phase: Int, duration: Int = 100_000_000) -> List<Shape> {
+  var text = "0 soc off\n"
+  for at in 0..(duration - phase - length) / period + 1 {
+    text.add("{phase + at * period} soc on\n{phase + at * period + length} soc off\n")
+  }
+
+  drawn(text + "{duration} end")[0].rects()
+}
+
+// In pixels, of the strip's 28,000.
+fn active_area(bands: [Shape]) -> Int {
+  bands.filter(band => band.fill == active).sum(band => band.width * band.height)
+}
+
+test "brief wakeups are drawn under 12% active, and rarer ones no more than commoner ones" {
+  // A column is about 100 ms, so the last two phases put wakeups at its end and across its edge.
+  (phase, duration) = (each(0, 50_000, 99_900, 99_950), each(100_000_000, 100_000_100))
+  areas = [1, 2, 5, 50].map(rate => {
+    period = 1_000_000 / rate
+    active_area(wakeups(100, period, phase % period, duration))
+  })
+
+  expect areas.is_sorted() and areas[0] >= 100 * 3 and areas[3] < 28_000 * 12 / 100
+}
+
+test "a domain that's active for half of every 200 ms is drawn about half active" {
+  (phase, duration) = (each(0, 50_000, 99_950), each(99_900_000, 100_000_000, 100_000_100))
+  expect (active_area(wakeups(100_000, 200_000, phase, duration)) - 14_000).abs() <= 280
+}
+
+test "a lone wakeup is three pixels tall, and its tooltip gives its own start and end" {
+  from = each(0, 1, 50_000_000, 50_099_950, 99_899_950, 99_999_899, 99_999_900)
+  [band] = wakeups(100, 100_000_000, from).filter(rect => rect.fill == active)
+    else panic("a lone wakeup has one band")
+  expect band.text == "on for 100 µs in {from}..{from + 100} µs"
+  expect band.height == 3 and band.width <= 2 and (band.x - from / 100_000).abs() <= 1
+}
+
 test "stacked states leave no gap, even if there are more of them than pixels" {
   count = each(3, 27, 28, 29, 60)
   var states = "[states]\n", text = ""
