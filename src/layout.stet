@@ -62,6 +62,12 @@ pub fn Scale.blocks(self, spans: [Span]) -> List<Block> {
     0 <= block.right - place_of(self, boundary(@whole.from, spans, block.end)) <= 1
   }
 
+  // Each block stands for at least a column's time, so a shorter span never has one to itself.
+  claim every block in result {
+    (boundary(@whole.from, spans, block.end) - boundary(@whole.from, spans, block.first)) * 1000
+      >= @whole.to - @whole.from
+  }
+
   // Spans only share a block if it's too narrow to draw them side by side.
   claim every block in result {
     block.end - block.first == 1 or block.right - block.left <= 2

@@ -421,6 +421,39 @@ test "a strip shows every microsecond in its place, in the legend's shade for it
   }
 }
 
+// A span's length in eighths of a column, or one microsecond if it's zero.
+type Eighths = Int where 0 <= it <= 24
+type Burst = List<Eighths> where it.size <= 12
+
+// The spans are around a column's time long, and at both ends of the strip. In most of these
+// durations, a column isn't a whole number of microseconds.
+test "a span shorter than a column's time never fills a column, and is in one stack" (
+  opening: Burst,
+  closing: Burst,
+) {
+  for duration in [1000, 1001, 1500, 1999, 2000, 2001, 8000, 10_007, 999_999] {
+    head = opening.map(eighths => max(eighths * duration / 8000, 1))
+    tail = closing.map(eighths => max(eighths * duration / 8000, 1))
+    var text = "", now = 0, brief = List<(Int, Int, Sample)>()
+    for at, length in head + [duration - head.sum() - tail.sum()] + tail {
+      state = Sample.all[at % 3]
+      text.add("{now} soc {state.name}\n")
+      if length * 1000 < duration { brief.push((now, now + length, state)) }
+      now += length
+    }
+
+    bands = drawn(text + "{duration} end")[0].rects()
+    for (from, to, state) in brief {
+      [band] = bands.filter(rect => {
+        rect.fill == state.shade and times_of(rect).0 < to and from < times_of(rect).1
+      }) else panic("{from}..{to} isn't in exactly one band")
+
+      expect 3 <= band.height <= 25
+      expect times_of(band).0 <= from and to <= times_of(band).1
+    }
+  }
+}
+
 data Warning { left: Int, width: Int, tip: Text }
 
 // Colors each violation's columns, at least two of them, and makes a warning of each colored run.
