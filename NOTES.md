@@ -5,10 +5,6 @@
   It does, if the parent only falls asleep at the last timestamp: no microsecond is unchecked, and
   the child isn't known to be active. So does one whose last line wakes a child of an unknown parent.
   A hang could hide there, and the report could list such pairs too.
-- **Should the picture favor brief states, or be true to area?** It favors brief ones. With 500
-  evenly spaced wakeups of 1 µs, half of a strip's columns are drawn as active. If more than 28
-  states share a block, some get no height, whatever their time. Drawing by time alone would hide
-  brief wakeups.
 - **Should `--out` be refused if it's where the report goes?** It isn't. `--out /dev/stdout` prints
   the report after the SVG, which spoils it as XML, and `--out x > x` loses the report. Both exit
   with 0. The report could go to standard error in that case.
@@ -28,6 +24,7 @@
    and that the trace doesn't end with a parent asleep over an active child.
 9. A pair's microsecond is unchecked exactly when either domain is unknown, unless the parent is
    known to be active or the child is known to be asleep. It's never counted as a violation.
+10. A span shorter than a column's time never fills a column alone.
 
 ## Other rules
 - Changes at one timestamp take effect together. A domain's last one holds, and a state that lasts
@@ -46,6 +43,10 @@
   Shades are spaced by the order of the chip's depths, and not by their size.
 - The `(unknown)` column appears only if some domain has such time.
 - The picture's axis counts from the trace's start. Tooltips and the report use its own timestamps.
+- A stack stands for at least a column's time. It takes what it lacks from the span after it, or at
+  the trace's end from the one before, and that span's tooltips then give its parts. A span shorter
+  than a column's time is never divided.
+- Unknown time counts as one of a stack's states.
 - Violations that would touch in the picture share one mark, whose tooltip counts them.
 - The picture grows to fit its names, however long they are.
 - `--out` is refused if it names one of the inputs.

@@ -77,10 +77,14 @@ violation hangs the chip. The report only says a bare `No violations` if it has 
 ## The picture
 
 A violation puts red stripes and a red bar on the parent, and a paler bar on the child. A triangle
-points out a very thin one. Where spans are too brief to draw side by side, their states are stacked.
-Each gets a pixel of the strip's 28, as far as they go, and the rest are shared out by time. A lone
-brief span gets a whole column. So brief states look larger than they were: in a browser, hover over
-a span or a bar for its exact times.
+points out a very thin one.
+
+A strip is 1,000 columns wide and 28 pixels tall. Where spans are too brief to draw side by side,
+their states are stacked, and a span that's shorter than a column's time is stacked with the time
+around it. In a stack of up to nine states, each gets 3 pixels, and the rest are shared out by time.
+In a larger one, each gets a pixel, as far as they go. So brief states still look larger than they
+were: in a browser, hover over a span or a bar for its exact times. A state that comes once in a
+stack gives its own start and end, and one that comes again gives the stack's.
 
 ## What's proved, and what's tested
 
@@ -108,9 +112,13 @@ Proved, about what's worked out for the picture:
 - The shade chosen for a deeper state is no lighter, in red, green or blue, than a shallower one's.
   This rests on a table of shades that's checked when the program is built. That different depths
   get different shades is only tested, for up to 100 sleep depths. Beyond 128, two may share one.
-- A strip is divided into blocks with no gap or overlap, and each span is in one of them, in order.
-  A block ends at the pixel for its last span's end, or one further right. A block with several
-  spans is at most two pixels wide.
+- A strip is divided into blocks with no gap or overlap, in pixels or in time, and each begins and
+  ends at the pixel for its time. A block with several spans is at most two pixels wide, or three if
+  it's the last.
+- Each block stands for at least a column's time. A shorter span is all in one block, and so never
+  has one to itself.
+- The heights worked out for a stack add up to 28 pixels. Each is at least 3 if there are up to nine,
+  and at least 1 if there are up to 28. That the rest goes by time is only tested.
 - Every violation's pixels are marked, and at least two of them. No pixel is marked but a violation's
   own, or those that widen it to two. A child's marks don't touch, and their counts add up to the
   number of its violations.
@@ -119,8 +127,8 @@ The proofs stop short of the files at both ends. These are only tested:
 - Reading the chip file's names, depths and indentation, and refusing its mistakes.
 - Splitting the trace file into lines and passing each one on, the messages and the exit codes.
 - Printing the tables, including each pair's count, total, first and longest violation.
-- All that's written into the SVG: the rows, blocks, shades and marks, the stacking of brief spans,
-  the tooltips, the axis, the legend and the picture's size.
+- All that's written into the SVG: the rows, blocks, shades and marks, which states are in a stack
+  and for how long, the tooltips, the axis, the legend and the picture's size.
 
 The tests generate chips of up to eight domains and eight states, with one root or several. They
 compare the report with a model that looks at each microsecond, and read the SVG back to compare its

@@ -1,10 +1,14 @@
 // Fits a trace of any length into a strip of a fixed number of pixel columns.
-import ./timeline { Interval, Span, Time, boundary }
+import ./timeline { Interval, Span, Time, Timeline, boundary }
 
 pub const strip_width = 1000
+pub const strip_height = 28
 
 // A span of at least this many columns is drawn on its own, and no mark is narrower.
 const legible_width = 2
+
+// Each state in a stack is at least this tall, if they all can be.
+const visible_height = 3
 
 // The time that a strip stands for.
 pub data Scale { whole: Interval }
@@ -33,75 +37,173 @@ fn Scale.is_legible(self, during: Interval) -> Bool {
   @column(during.to) - @column(during.from) >= legible_width
 }
 
-// Columns `left` up to `right` show spans `first` up to `end`, which is more than one span only
-// where they're too brief to draw side by side.
-pub data Block { left: Int, right: Int, first: Size, end: Size }
+// The fewest whole microseconds that are no shorter than a column's time.
+fn Scale.column_time(self) -> Int { @whole.length().ceil_div(strip_width) }
 
-// Each block has a column and a span, and starts where the one before it ends.
-pub spec fn are_side_by_side(blocks: [Block]) -> Bool {
+// Whether a stretch of time is shorter than a column's.
+pub spec fn is_brief(scale: Scale, during: Interval) -> Bool {
+  (during.to - during.from) * 1000 < scale.whole.to - scale.whole.from
+}
+
+// A column's time reaches the next column, and less than that reaches no further.
+proof fn width_follows_time(scale: Scale, from: Int, to: Int) {
+  spec duration = scale.whole.to - scale.whole.from
+  spec width = place_of(scale, to) - place_of(scale, from)
+
+  require scale.whole.from <= from <= to
+
+  claim if (to - from) * 1000 >= duration { width >= 1 }
+  claim if (to - from) * 1000 <= duration { width <= 1 }
+  claim if (to - from) * 1000 <= 2 * duration { width <= 2 }
+  claim if (to - from) * 1000 <= 3 * duration { width <= 3 }
+}
+
+// Columns `left` up to `right` show the time `during`. If it has several spans, they're stacked.
+pub data Block { left: Int, right: Int, during: Interval }
+
+fn Scale.block(self, from: Time, to: Time) -> Block {
+  Block { left: @column(from), right: @column(to), during: Interval { from, to } }
+}
+
+// Each block has a column, is at its time's place, and starts where the one before it ends.
+pub spec fn are_side_by_side(scale: Scale, blocks: [Block]) -> Bool {
   every at, block in blocks {
     block.left < block.right
-      and block.first < block.end
-      and block.left == (if at == 0 { 0 } else { blocks[at - 1].right })
-      and block.first == (if at == 0 { 0 } else { blocks[at - 1].end })
+      and block.left == place_of(scale, block.during.from)
+      and block.right == place_of(scale, block.during.to)
+      and block.during.from == (if at == 0 { scale.whole.from } else { blocks[at - 1].during.to })
   }
 }
 
-// Divides a strip among a timeline's spans. A brief block borrows a column from the next one, so
-// that even a one-microsecond wakeup is seen.
-pub fn Scale.blocks(self, spans: [Span]) -> List<Block> {
-  proved require boundary(@whole.from, spans, spans.size) == @whole.to
-    and every at, span in spans { span.during.from == boundary(@whole.from, spans, at) }
+// Whether one of the spans begins inside a block.
+pub spec fn is_stack(block: Block, spans: [Span]) -> Bool {
+  any span in spans { block.during.from < span.during.from < block.during.to }
+}
 
-  // The blocks fill the strip with no gap and no overlap, and show each span once, in order.
-  claim are_side_by_side(result)
-  claim result.last() is some(last) and last.right == 1000 and last.end == spans.size
-
-  // A block ends where its last span does, or a column later.
-  claim every block in result {
-    0 <= block.right - place_of(self, boundary(@whole.from, spans, block.end)) <= 1
+// Whether a block that ended at `time` would cut a brief span in two.
+pub spec fn splits_brief_span(scale: Scale, spans: [Span], time: Int) -> Bool {
+  any span in spans {
+    span.during.from < time < span.during.to and is_brief(scale, span.during)
   }
+}
+
+// Divides a strip among a timeline's spans. Those that are too narrow to draw side by side share a
+// block, which takes time from a longer span beside it if they don't add up to a column's.
+pub fn Scale.blocks(self, history: Timeline) -> List<Block> {
+  proved require history.start == @whole.from and history.end == @whole.to
+
+  // The blocks fill the strip with no gap and no overlap, and show each microsecond once, in order.
+  claim are_side_by_side(self, result)
+  claim result.last() is some(last) and last.right == 1000 and last.during.to == @whole.to
 
   // Each block stands for at least a column's time, so a shorter span never has one to itself.
+  claim every block in result { not is_brief(self, block.during) }
+
+  // Such a span is all in one block, so that a tooltip can give its own start and end.
+  claim every block in result { not splits_brief_span(self, history.spans, block.during.to) }
+
+  // Spans only share a block if it's too narrow to draw them side by side. The last block may have
+  // taken in a column that was left over.
   claim every block in result {
-    (boundary(@whole.from, spans, block.end) - boundary(@whole.from, spans, block.first)) * 1000
-      >= @whole.to - @whole.from
+    if is_stack(block, history.spans) {
+      block.right - block.left <= if block.right == 1000 { 3 } else { 2 }
+    }
   }
 
-  // Spans only share a block if it's too narrow to draw them side by side.
-  claim every block in result {
-    block.end - block.first == 1 or block.right - block.left <= 2
+  column_time = @column_time()
+  var blocks = List<Block>(), from = @whole.from
+  for at, span in history.spans {
+    spec reached = boundary(history.start, history.spans, at)
+
+    invariant from == (blocks.last()?.during.to else @whole.from) and @whole.from <= from <= reached
+    invariant place_of(self, reached) - place_of(self, from) <= 1
+    invariant are_side_by_side(self, blocks)
+    invariant every block in blocks { not is_brief(self, block.during) }
+    invariant every block in blocks { not splits_brief_span(self, history.spans, block.during.to) }
+    invariant every block in blocks {
+      if is_stack(block, history.spans) { block.right - block.left <= 2 }
+    }
+
+    proof width_follows_time(self, span.during.from, span.during.to)
+    is_legible = @is_legible(span.during)
+    if is_legible and from < span.during.from {
+      cut = max(span.during.from, from + column_time)
+      proof width_follows_time(self, from, cut)
+      blocks.push(@block(from, cut))
+      from = cut
+    }
+
+    so_far = Interval { from, to: span.during.to }
+    proof width_follows_time(self, from, so_far.to)
+    if so_far.length() >= column_time and (is_legible or @is_legible(so_far)) {
+      blocks.push(@block(from, so_far.to))
+      from = so_far.to
+    }
   }
 
-  var blocks = List<Block>(), left = 0, first = 0
-  for at, span in spans {
-    spec place = place_of(self, boundary(@whole.from, spans, first))
-
-    invariant left == (blocks.last()?.right else 0) and first == (blocks.last()?.end else 0)
-
-    // A column is only borrowed from a span that can spare one.
-    invariant left == place
-      or (left == place + 1
-        and first == at
-        and at < spans.size
-        and place_of(self, spans[at].during.to) >= place + 2)
-
-    // A block only takes in a span of at most a column, while it has at most one itself.
-    invariant first == at or place_of(self, spans[at].during.to) <= place + 2
-
-    so_far = Interval { from: spans[first].during.from, to: span.during.to }
-    is_next_brief = spans.get(at + 1) is some(next) and not @is_legible(next.during)
-    if is_next_brief and not @is_legible(so_far) { continue }
-
-    right = max(@column(so_far.to), left + 1)
-    proof later_is_never_further_left(self, so_far.from, so_far.to)
-    prove 0 <= right - place_of(self, boundary(@whole.from, spans, at + 1)) <= 1
-    blocks.push(Block { left, right, first, end: at + 1 })
-    left = right
-    first = at + 1
+  // What's left may be too brief for a block, and nothing comes after it. So it takes time from the
+  // block before, or joins that block if it has none to spare.
+  if 0 < @whole.to - from < column_time {
+    before = blocks.pop() else panic("the whole strip isn't brief")
+    cut = @whole.to - column_time
+    proof width_follows_time(self, from, @whole.to)
+    from = before.during.from
+    proof width_follows_time(self, from, @whole.to)
+    if cut - from >= column_time and history.span_at(cut).during.length() >= column_time {
+      proof width_follows_time(self, from, cut)
+      proof width_follows_time(self, cut, @whole.to)
+      blocks.push(@block(from, cut))
+      from = cut
+    }
   }
 
+  proof width_follows_time(self, from, @whole.to)
+  if from < @whole.to { blocks.push(@block(from, @whole.to)) }
   blocks
+}
+
+// Shares out a strip's height among states that lasted these times. Each gets some pixels first, if
+// there's room, so that brief wakeups don't vanish. The edges are whole pixels, or the background
+// would show between the bands.
+pub fn band_heights(times: [Int]) -> List<Int> {
+  require times.size > 0, every time in times { time > 0 }
+  claim result.size == times.size and result.sum() == 28
+  claim if times.size <= 9 {
+    every height in result { height >= 3 }
+  }
+
+  claim if times.size <= 28 {
+    every height in result { height >= 1 }
+  }
+
+  has_room = times.size * visible_height <= strip_height
+  reserved = if has_room { times.size * visible_height } else { min(times.size, strip_height) }
+  total = times.sum()
+  var heights = List<Int>(), top = 0, elapsed = 0
+  for at, time in times {
+    invariant elapsed == times[..at].sum() and heights.size == at and heights.sum() == top
+    invariant elapsed.mul_div(strip_height - reserved, total, :half_even)
+      == top - at * reserved / times.size
+    invariant if times.size <= 9 {
+      every height in heights { height >= 3 }
+    }
+
+    invariant if times.size <= 28 {
+      every height in heights { height >= 1 }
+    }
+
+    elapsed += time
+    earned = elapsed.mul_div(strip_height - reserved, total, :half_even)
+      else panic("it's a fraction of the height")
+    bottom = (at + 1) * reserved / times.size + earned
+    heights.push(bottom - top)
+    top = bottom
+  }
+
+  prove elapsed == total
+  prove total.mul_div(strip_height - reserved, total, :half_even) == strip_height - reserved
+  prove times.size * reserved / times.size == reserved
+  heights
 }
 
 // A warning mark, for `count` violations that are too close together to draw apart. It may reach

@@ -3,37 +3,54 @@ fn interval(from: Time, to: Time) -> Interval { Interval { from, to } }
 fn scale_of(from: Time, to: Time) -> Scale { Scale { whole: interval(from, to) } }
 
 fn blocks_of(lengths: [Int]) -> List<Block> {
-  var spans = List<Span>(), time = 7
-  for length in lengths {
-    spans.push(Span { during: interval(time, time + length), state: none })
-    time += length
-  }
-
-  scale_of(7, time).blocks(spans)
+  var history = Timeline(7)
+  for at, length in lengths { history.extend(history.end + length, at % 2) }
+  scale_of(7, history.end).blocks(history)
 }
 
-fn block(left: Int, right: Int, first: Size, end: Size) -> Block {
-  Block { left, right, first, end }
+// Its times count from the start of the first span.
+fn block(left: Int, right: Int, from: Time, to: Time) -> Block {
+  Block { left, right, during: interval(7 + from, 7 + to) }
 }
 
 test "long spans are drawn to scale" {
-  expect blocks_of([1, 3]) == [block(0, 250, 0, 1), block(250, 1000, 1, 2)]
+  expect blocks_of([1, 3]) == [block(0, 250, 0, 1), block(250, 1000, 1, 4)]
 }
 
-test "a brief span gets a column, even at either edge" {
-  expect blocks_of([1, 499_999, 1, 499_998, 1]).map(shown => shown.right)
-    == [1, 500, 501, 999, 1000]
+test "a brief span shares a column with the time beside it, even at either edge" {
+  expect blocks_of([1, 499_999, 1, 499_998, 1]) == [
+    block(0, 1, 0, 1000),
+    block(1, 500, 1000, 500_000),
+    block(500, 501, 500_000, 501_000),
+    block(501, 999, 501_000, 999_000),
+    block(999, 1000, 999_000, 1_000_000),
+  ]
 }
 
 test "a burst of brief spans shares a block" {
-  expect blocks_of([500_000, 1, 1, 1, 499_997])[1] == block(500, 501, 1, 4)
+  expect blocks_of([500_000, 1, 1, 1, 499_997])[1] == block(500, 501, 500_000, 501_000)
   expect blocks_of(List.filled(10_000, 1)).size == 500
+}
+
+test "a brief span at the end joins the stack before it, if that has no time to spare" {
+  expect blocks_of([997_300, 900, 900, 900])
+    == [block(0, 997, 0, 997_300), block(997, 1000, 997_300, 1_000_000)]
+}
+
+test "the longest possible trace has room for brief spans at both ends" {
+  expect blocks_of([1, Int.max_value() - 9, 1]).map(shown => shown.right) == [1, 998, 1000]
+}
+
+test "up to nine states get three pixels each, and more get one" {
+  expect band_heights([1, 1_000_000]) == [3, 25] and band_heights([3, 8]) == [9, 19]
+  expect band_heights(List.filled(8, 1) + [1_000_000]) == List.filled(8, 3) + [4]
+  expect band_heights(List.filled(9, 1) + [1_000_000]) == List.filled(9, 1) + [19]
 }
 
 // Lengths of very different sizes put many of them near one column's width.
 type Magnitude = Int where 0 <= it <= 12
 
-test "blocks fill the strip and show every span, within a column of its place" (
+test "blocks fill the strip and show every microsecond, at its place" (
   first: Magnitude,
   others: List<Magnitude>,
 ) {
@@ -41,13 +58,13 @@ test "blocks fill the strip and show every span, within a column of its place" (
   var left = 0, shown = 0
   for each_block in blocks_of(lengths) {
     expect each_block.left == left and each_block.right > left
-    expect each_block.first == shown and each_block.end > shown
+    expect each_block.during.from == 7 + shown
     left = each_block.right
-    shown = each_block.end
-    expect 0 <= left - lengths[..shown].sum() * 1000 / lengths.sum() <= 1
+    shown += each_block.during.length()
+    expect left == shown * 1000 / lengths.sum()
   }
 
-  expect left == 1000 and shown == lengths.size
+  expect left == 1000 and shown == lengths.sum()
 }
 
 test "violations that are close together share a mark, and others don't" {

@@ -1,7 +1,7 @@
 // Draws a trace as an SVG: a strip for each domain, under a time axis and above a legend.
 import markup
 import unicode
-import ./layout { Block, Mark, Scale, strip_width }
+import ./layout { Block, Mark, Scale, strip_height, strip_width }
 import ./palette { Palette }
 import ./timeline { Interval }
 import ./trace { Trace }
@@ -11,7 +11,6 @@ import ./violations
 const margin = 24
 const rows_top = 100
 const row_pitch = 46
-const strip_height = 28
 const bar_height = 6
 const level_indent = 18
 const legend_pitch = 24
@@ -89,7 +88,7 @@ fn Picture.row(self, row: Size, labels_left: Int) -> Html {
       """)
   }
 
-  for block in @scale.blocks(@recorded.timelines[row].spans) { parts.append(@block(row, block)) }
+  for block in @scale.blocks(@recorded.timelines[row]) { parts.append(@block(row, block)) }
   parts.append(@warnings(row))
 
   """
@@ -100,36 +99,40 @@ fn Picture.row(self, row: Size, labels_left: Int) -> Html {
     """
 }
 
-// How long a block spent in one state, or in none that's known.
-data Share { state: Size?, time: Int }
+// How long a block spent in one state, or in none that's known. `during` is that very time if it
+// was unbroken, and otherwise the whole block's.
+data Share { state: Size?, time: Int, during: Interval }
+
+// A block's states, with unknown time first and then from the shallowest to the deepest.
+fn Picture.shares(self, row: Size, block: Interval) -> List<Share> {
+  var slots = List<Share?>.filled(@recorded.chip.states.size + 1, none)
+  for span in @recorded.timelines[row].overlapping(block) {
+    part = Interval { from: max(span.during.from, block.from), to: min(span.during.to, block.to) }
+    edit slot = slots[if span.state is some(state) { state + 1 } else { 0 }]
+    if edit slot is some(share) {
+      share.time += part.length()
+      share.during = block
+    } else {
+      slot = Share { state: span.state, time: part.length(), during: part }
+    }
+  }
+
+  slots.filter_map(slot => slot)
+}
 
 // Stacks a block's states with the shallowest on top, each as tall as its share of the time. An
 // average of their shades would pass for a state that the domain was never in.
 fn Picture.block(self, row: Size, block: Block) -> List<Html> {
-  spans = @recorded.timelines[row].spans[block.first..block.end]
-  during = Interval { from: spans[0].during.from, to: spans[spans.size - 1].during.to }
-  residency = timeline.residency(spans, @recorded.chip.states.size)
-  var shares = List<Share>()
-  if residency.unknown > 0 { shares.push(Share { state: none, time: residency.unknown }) }
-  for state, time in residency.by_state {
-    if time > 0 { shares.push(Share { state, time }) }
-  }
-
-  // Each state gets a pixel first, if there's room, so that brief wakeups don't vanish. The edges
-  // are whole pixels, or the background would show between the bands.
-  reserved = min(shares.size, strip_height)
-  var bands = List<Html>(), top = 0, elapsed = 0
+  shares = @shares(row, block.during)
+  heights = layout.band_heights(shares.map(share => share.time))
+  var bands = List<Html>(), top = 0
   for at, share in shares {
-    elapsed += share.time
-    earned = elapsed.mul_div(strip_height - reserved, during.length(), :half_even)
-      else panic("it's a fraction of the height")
-    bottom = (at + 1) * reserved / shares.size + earned
-    tip = "{@state_name(share.state)} for {share.time} µs in {times(during)}"
+    tip = "{@state_name(share.state)} for {share.time} µs in {times(share.during)}"
     bands.push("""
-      <rect x="{block.left}" y="{top}" width="{block.right - block.left}" height="{bottom - top}" fill="{@fill(share.state)}"><title>{tip}</title></rect>
+      <rect x="{block.left}" y="{top}" width="{block.right - block.left}" height="{heights[at]}" fill="{@fill(share.state)}"><title>{tip}</title></rect>
 
       """)
-    top = bottom
+    top += heights[at]
   }
 
   bands

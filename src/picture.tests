@@ -30,12 +30,17 @@ test "each span has its place, its shade and its exact times" {
 
 test "spans that share a column are stacked by their share of its time" {
   rects = drawn(
-    "0 soc nap\n500000 soc off\n500024 soc on\n500025 soc off\n500026 soc nap\n1000000 end"
+    "0 soc nap\n500000 soc off\n500240 soc on\n500250 soc off\n500500 soc nap\n1000000 end"
   )[0].rects()
-  expect rects[1..3]
-      .map(rect => "{rect.x},{rect.y} {rect.width}x{rect.height} {rect.fill}")
-      .join(" ")
-    == "500,0 1x2 {active} 500,2 1x26 {off}"
+  expect rects[1..]
+      .map(rect => "{rect.x},{rect.y} {rect.width}x{rect.height} {rect.fill} {rect.text}")
+      .join("\n")
+    == """
+      500,0 1x3 {active} on for 10 µs in 500240..500250 µs
+      500,3 1x13 {napping} nap for 500 µs in 500500..501000 µs
+      500,16 1x12 {off} off for 490 µs in 500000..501000 µs
+      501,0 499x28 {napping} nap for 499000 µs in 501000..1000000 µs
+      """
 }
 
 // The bands of a domain that wakes for `length` µs in every `period`, the first time at `phase`.
@@ -78,7 +83,7 @@ test "a lone wakeup is three pixels tall, and its tooltip gives its own start an
 }
 
 test "stacked states leave no gap, even if there are more of them than pixels" {
-  count = each(3, 27, 28, 29, 60)
+  count = each(3, 9, 10, 27, 28, 29, 60)
   var states = "[states]\n", text = ""
   for depth in 0..count {
     states.add("s{depth} {depth}\n")
@@ -91,7 +96,7 @@ test "stacked states leave no gap, even if there are more of them than pixels" {
   var bottom = 0
   for rect in rects[..count] {
     expect rect.y == bottom
-    expect rect.height >= 1 or count > 28
+    expect rect.height >= if count <= 9 { 3 } else if count <= 28 { 1 } else { 0 }
     bottom += rect.height
   }
 
@@ -359,6 +364,16 @@ fn times_of(band: Shape) -> (Int, Int) {
 // What a row's stack should show for some stretch of time, from the top down.
 data Band { tip: Text, fill: Text, time: Int }
 
+// A state that comes once gives its own times, and one that comes again gives the whole stack's.
+fn model_band(sample: model.Sample, row: Int, state: Size?, fill: Str, from: Int, to: Int) -> Band {
+  time = sample.time_in(row, state, from, to)
+  first = sample.edges(from, to).first_where(edge => sample.state_at(row, edge) == state) else from
+  is_unbroken = sample.time_in(row, state, first, first + time) == time
+  times = if is_unbroken { "{first}..{first + time}" } else { "{from}..{to}" }
+  name = if state is some(known) { sample.states[known].name[..] } else { "(unknown)" }
+  Band { tip: "{name} for {time} µs in {times} µs", fill, time }
+}
+
 fn model_bands(
   sample: model.Sample,
   keys: [(Text, Text)],
@@ -366,18 +381,9 @@ fn model_bands(
   from: Int,
   to: Int,
 ) -> List<Band> {
-  var bands = List<Band>()
-  unknown = sample.time_in(row, none, from, to)
-  bands.push(Band {
-    tip: "(unknown) for {unknown} µs in {from}..{to} µs",
-    fill: "url(#unknown)",
-    time: unknown,
-  })
-
+  var bands: List<Band> = [model_band(sample, row, none, "url(#unknown)", from, to)]
   for at, state in sample.shallowest_first() {
-    time = sample.time_in(row, state, from, to)
-    tip = "{sample.states[state].name} for {time} µs in {from}..{to} µs"
-    bands.push(Band { tip, fill: keys[at].1, time })
+    bands.push(model_band(sample, row, state, keys[at].1, from, to))
   }
 
   bands.filter(band => band.time > 0)
@@ -393,12 +399,14 @@ test "a strip shows every microsecond in its place, in the legend's shade for it
     bands = group.rects().filter(rect => not is_warning(rect))
     var left = 0, now = sample.start
     for stack in bands.chunks_by(band => band.x) {
-      (from, to) = times_of(stack[0])
+      edges = stack.flat_map(band => [times_of(band).0, times_of(band).1]).sorted()
+      (from, to) = (edges[0], edges[edges.size - 1])
       right = left + stack[0].width
-      expect from == now and right > left and 0 <= right - place(sample, to) <= 1
+      expect from == now and right > left and right == place(sample, to)
+      expect (to - from) * 1000 >= sample.end - sample.start
 
       // States are only stacked if their spans are too brief to draw side by side.
-      expect stack.size == 1 or right - left <= 2
+      expect stack.size == 1 or right - left <= if right == 1000 { 3 } else { 2 }
 
       expected = model_bands(sample, keys, row, from, to)
       expect stack.size == expected.size
@@ -407,9 +415,10 @@ test "a strip shows every microsecond in its place, in the legend's shade for it
         expect band.text == expected[at].tip and band.fill == expected[at].fill
         expect band.x == left and band.width == right - left and band.y == top
 
-        // A band gets a pixel, and its share of the rest to within one more.
-        share = expected[at].time * (28 - stack.size)
-        expect band.height >= 1 and ((band.height - 1) * (to - from) - share).abs() <= to - from
+        // There are at most nine bands. Each gets three pixels, and its share of the rest to within
+        // one more.
+        share = expected[at].time * (28 - 3 * stack.size)
+        expect band.height >= 3 and ((band.height - 3) * (to - from) - share).abs() <= to - from
         top += band.height
       }
 

@@ -65,6 +65,19 @@ pub fn Timeline.extend(edit self, until: Time, state: Size?) {
   @end = until
 }
 
+pub fn Timeline.span_at(self, time: Time) -> Span {
+  require @start <= time < @end
+  claim @spans.has(result) and covers(result.during, time)
+
+  @spans[@spans.partition_point(span => span.during.to <= time)]
+}
+
+// The spans that have any of their time in `during`.
+pub fn Timeline.overlapping(self, during: Interval) -> [Span] {
+  first = @spans.partition_point(span => span.during.to <= during.from)
+  @spans[first..@spans.partition_point(span => span.during.from < during.to)]
+}
+
 pub spec fn is_in_state(spans: [Span], state: Size?, time: Int) -> Bool {
   any span in spans { covers(span.during, time) and span.state == state }
 }
