@@ -205,6 +205,20 @@ test "bad input is named, and nothing is reported" with scenarios {
   })
 }
 
+test "a state called (total), or a mistyped section, is refused with its line" with scenarios {
+  with_tool(() => {
+    (chip_file, line) = each(
+      ("[states]\nrun 0\n(total) 1\n[domains]\nsoc\n", 3),
+      ("[states]\nrun 0\n[domains]\nsoc\n[state]\n", 5),
+    )
+    write_file("c.chip", chip_file)
+    write_file("t.trace", "0 soc run\n9 end\n")
+    outcome = residency("c.chip t.trace")
+    expect outcome.exit_code == 1 and outcome.stdout == "" and read_file("out.svg") is none
+    expect outcome.stderr.starts_with("residency: c.chip:{line}: ")
+  })
+}
+
 test "it saves the picture" with scenarios {
   with_tool(() => {
     expect residency().exit_code == 0
