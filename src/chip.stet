@@ -29,6 +29,11 @@ pub type Chip { pub readonly states: List<State>, pub readonly domains: List<Dom
   claim every later in 0..@states.size {
     every earlier in 0..later { @states[earlier].name != @states[later].name }
   }
+  // No name can pass for a section's heading, or for one of the report's own columns.
+  claim every domain in @domains { not domain.name.starts_with("[") }
+  claim every state in @states {
+    not state.name.starts_with("[") and state.name != "(unknown)" and state.name != "(total)"
+  }
 
 // A domain is below its parent, and only the parent's other descendants come between the two.
 pub spec fn is_in_tree_order(domains: [Domain], row: Int) -> Bool {
