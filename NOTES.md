@@ -8,8 +8,6 @@
 - **Should `--out` be refused if it's where the report goes?** It isn't. `--out /dev/stdout` prints
   the report after the SVG, which spoils it as XML, and `--out x > x` loses the report. Both exit
   with 0. The report could go to standard error in that case.
-- **Should any names be reserved?** None are. A state called `(unknown)` or `(total)` gives the report
-  two columns of that name, and a misspelled `[section]` among the domains is read as a domain.
 
 ## Rules that must always hold
 1. A moment is called a violation exactly when a child is at depth zero and its parent's depth is

@@ -52,8 +52,9 @@ It ends at its last timestamp, which may be on a line `TIME end`:
     30  soc off
     100 end
 
-Names are single words, `#` starts a comment, and lines end with LF or CR LF. A domain's time before
-its first line is reported as `(unknown)`, and is never part of a violation.
+Names are single words that don't begin with `[`, and a state can't be called `(unknown)` or
+`(total)`. `#` starts a comment, and lines end with LF or CR LF. A domain's time before its first
+line is reported as `(unknown)`, and is never part of a violation.
 
 ## What a trace can't show
 
@@ -103,7 +104,7 @@ Proved, about the numbers:
   parent at a depth above zero.
 - A chip's domains are in tree order: each comes after its parent, with only that parent's other
   descendants between them. Its states are in order of depth, and no two domains, or two states,
-  share a name.
+  share a name. No name begins with `[`, and no state is called `(unknown)` or `(total)`.
 - No picture is saved and no report is printed unless both inputs were read to their ends without a
   refusal. A run only succeeds if the picture and the report were both written, though the exit code
   that says so is only tested.

@@ -48,6 +48,7 @@ pub spec fn is_in_tree_order(domains: [Domain], row: Int) -> Bool {
 fn Chip.add_domain(edit self, name: Str, level: Size) {
   require level == 0 or (@domains.last() is some(above) and level <= above.level + 1)
   proved require every domain in @domains { domain.name != name }
+  proved require not name.starts_with("[")
 
   var parent: Size? = if @domains.is_empty() { none } else { @domains.size - 1 }
   while parent is some(row) and @domains[row].level >= level {
@@ -83,6 +84,10 @@ fn claim_name(edit taken: Set<Text>, name: Str, line_number: Int) {
     fail mistake(line_number, "this name has a character that can't be printed")
   }
 
+  if name.starts_with("[") {
+    fail mistake(line_number, "'{name}' isn't [states] or [domains], and a name can't begin with [")
+  }
+
   if taken.has(name) { fail mistake(line_number, "'{name}' is listed twice") }
   taken.add(name)
 }
@@ -92,6 +97,10 @@ fn Parser.add_state(edit self, line: Str, line_number: Int) {
     line.words().list() else fail mistake(line_number, "expected a state's name and its depth")
   depth = lines.whole_number(digits)
     else fail mistake(line_number, "'{digits}' isn't a depth, which is a whole number from 0 up")
+  if name is "(unknown)" | "(total)" {
+    fail mistake(line_number, "'{name}' is a column of the report, so it can't be a state")
+  }
+
   claim_name(edit @state_names, name, line_number)
   @chip.states.push(State { name, depth })
 }

@@ -107,3 +107,19 @@ test "a character that takes up no room doesn't indent a domain" {
   expect refusal("[states]\non 0\n[domains]\nsoc\n{each("\r", "\u{c}")}radio")
     == "5: 'radio' is indented with something other than spaces and tabs"
 }
+
+test "a name can't pass for a section, nor a state for one of the report's columns" {
+  name = each("[", "[state]", "[States]", "[0]core")
+  message = "'{name}' isn't [states] or [domains], and a name can't begin with ["
+  expect refusal("[states]\non 0\n {name} 1") == "3: {message}"
+  expect refusal("[domains]\nsoc\n{each("", "  ")}{name}") == "3: {message}"
+
+  column = each("(unknown)", "(total)")
+  expect refusal("[states]\n{column} 0")
+    == "2: '{column}' is a column of the report, so it can't be a state"
+}
+
+test "names that only resemble those are fine" {
+  name = each("core[0]", "]", "total", "(Total)", "(unknown)2")
+  expect refusal("[states]\n{name} 0\n[domains]\n{name}\n (total)\n (unknown)") == "accepted"
+}
