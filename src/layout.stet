@@ -125,7 +125,7 @@ pub fn Scale.blocks(self, history: Timeline) -> List<Block> {
     }
 
     proof width_follows_time(self, span.during.from, span.during.to)
-    is_legible = @is_legible(span.during)
+    is_legible = span.during.length() >= column_time and @is_legible(span.during)
     if is_legible and from < span.during.from {
       cut = max(span.during.from, from + column_time)
       proof width_follows_time(self, from, cut)

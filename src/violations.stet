@@ -177,8 +177,8 @@ pub fn of_child(recorded: Trace, row: Size) -> Findings {
 type Verdict = fine | violation | unchecked
 
 fn judge(parent: Size?, child: Size?, states: [State]) -> Verdict {
-  if parent is some(state) and states[state].depth == 0 { return :fine }
   if child is some(state) and states[state].depth > 0 { return :fine }
+  if parent is some(state) and states[state].depth == 0 { return :fine }
   if parent is none or child is none { :unchecked } else { :violation }
 }
 
