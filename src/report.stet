@@ -49,7 +49,6 @@ fn findings(recorded: Trace) -> Text {
   var unchecked: List<List<Text>> = [["parent", "child", "total"]]
   var endings = ""
   for row, domain in domains {
-    invariant violated.size >= 1 and unchecked.size >= 1
     invariant (violated.size == 1 and unchecked.size == 1 and endings.is_empty())
       == every child in 0..row { is_clear(recorded, child) }
 
