@@ -5,9 +5,6 @@
   It does, if the parent only falls asleep at the last timestamp: no microsecond is unchecked, and
   the child isn't known to be active. So does one whose last line wakes a child of an unknown parent.
   A hang could hide there, and the report could list such pairs too.
-- **Should `--out` be refused if it's where the report goes?** It isn't. `--out /dev/stdout` prints
-  the report after the SVG, which spoils it as XML, and `--out x > x` loses the report. Both exit
-  with 0. The report could go to standard error in that case.
 
 ## Rules that must always hold
 1. A moment is called a violation exactly when a child is at depth zero and its parent's depth is
@@ -26,7 +23,7 @@
 
 ## Other rules
 - Changes at one timestamp take effect together. A domain's last one holds, and a state that lasts
-  no time is neither drawn nor a violation.
+  no time is neither drawn nor a violation, though it counts for how the trace ends.
 - An interval `A..B` includes A but not B. One violation runs on through a change from one sleep
   state to another, or from one active state to another.
 - Timestamps and depths are from 0 to 2^63 - 1.

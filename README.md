@@ -31,6 +31,9 @@ It exits with 0 once it has reported, with or without violations; 1 for a mistak
 a wrong command line or a file that can't be read; and 3 if the output can't be written. If the
 report goes to a pipe that's closed early, it ends quietly with 141.
 
+Don't send the picture and the report to one place. It isn't refused, but `--out /dev/stdout` prints
+the report after the SVG, which spoils it, and `--out x > x` loses the report.
+
 ## The inputs
 
 The chip file gives each state's depth, where zero means active, and nests the domains by indenting
@@ -102,6 +105,13 @@ Proved, about the numbers:
   times, with any `(unknown)`, add up to exactly the trace's duration.
 - The violations found are exactly the moments when the lines put a child at depth zero and its
   parent at a depth above zero.
+- A pair's unchecked time is exactly the number of microseconds that are unchecked as defined above,
+  and none of them is part of a violation.
+- A pair is found to end with the parent asleep and the child active exactly when their last lines
+  leave them so.
+- The text that follows the residencies is a bare `No violations` exactly when no pair has a
+  violation, unchecked time or such an ending. Then there would be no violation, whatever states
+  filled the unknown time.
 - A chip's domains are in tree order: each comes after its parent, with only that parent's other
   descendants between them. Its states are in order of depth, and no two domains, or two states,
   share a name. No name begins with `[`, and no state is called `(unknown)` or `(total)`.
@@ -127,7 +137,8 @@ Proved, about what's worked out for the picture:
 The proofs stop short of the files at both ends. These are only tested:
 - Reading the chip file's names, depths and indentation, and refusing its mistakes.
 - Splitting the trace file into lines and passing each one on, the messages and the exit codes.
-- Printing the tables, including each pair's count, total, first and longest violation.
+- Printing the tables and the lines on how the trace ends, including each pair's count, total, first
+  and longest violation.
 - All that's written into the SVG: the rows, blocks, shades and marks, which states are in a stack
   and for how long, the tooltips, the axis, the legend and the picture's size.
 
