@@ -1,25 +1,29 @@
 # Notes
 
 ## Open questions about the spec
-- **Should a trace that ends with a parent asleep over an unknown child get a bare "No violations"?**
-  It does, if the parent only falls asleep at the last timestamp: no microsecond is unchecked, and
-  the child isn't known to be active. So does one whose last line wakes a child of an unknown parent.
-  A hang could hide there, and the report could list such pairs too.
+None.
 
 ## Rules that must always hold
 1. A moment is called a violation exactly when a child is at depth zero and its parent's depth is
    above zero.
-2. Each domain's residency times, in whole microseconds, add up to exactly the trace's duration.
+2. Each domain's residency times, in whole microseconds, add up to exactly the window's duration.
+   The window is the whole trace unless a smaller one is chosen.
 3. Every microsecond is credited to the state that the domain was really in.
 4. Rows are in tree order, with every parent above its children.
 5. A deeper state is never shaded lighter than a shallower one.
-6. No violation is too brief to see in the picture.
-7. A mistake in the input is refused, and never turned into a plausible report.
+6. No violation with time in the window is too brief to see in the picture.
+7. A mistake in the input is refused, and never turned into a plausible report. That goes for a
+   mistake anywhere in the trace, whatever the window.
 8. A bare "No violations" means that there would be none whatever states filled the unknown time,
-   and that the trace doesn't end with a parent asleep over an active child.
+   and that the trace doesn't end with a parent asleep over an active child. A window that leaves
+   out any of the trace never gets one.
 9. A pair's microsecond is unchecked exactly when either domain is unknown, unless the parent is
    known to be active or the child is known to be asleep. It's never counted as a violation.
-10. A span shorter than a column's time never fills a column alone.
+10. A span shorter than a column's time never fills a column alone. A column is a thousandth of the
+    window.
+11. Every microsecond in a window has the same states, and is a violation or unchecked, exactly as in
+    the whole trace. So the times of two adjoining windows add up to those of the two joined.
+12. A window that's the whole trace gives exactly the report and picture that no window does.
 
 ## Other rules
 - Changes at one timestamp take effect together. A domain's last one holds, and a state that lasts
@@ -36,7 +40,8 @@
 - A name is case-sensitive and printable, and can't be listed twice. Any domain may use any state.
 - States are listed from the shallowest to the deepest, and those of equal depth share a shade.
   Shades are spaced by the order of the chip's depths, and not by their size.
-- The `(unknown)` column appears only if some domain has such time.
+- The `(unknown)` column and the legend's key for it appear only if some domain has such time in
+  the window.
 - The picture's axis counts from the trace's start. Tooltips and the report use its own timestamps.
 - A stack stands for at least a column's time. It takes what it lacks from the span after it, or at
   the trace's end from the one before, and that span's tooltips then give its parts. A span shorter
@@ -44,4 +49,14 @@
 - Unknown time counts as one of a stack's states.
 - Violations that would touch in the picture share one mark, whose tooltip counts them.
 - The picture grows to fit its names, however long they are.
+- A malformed option is refused before any file is read. A window is only compared with the chip and
+  the trace once both have been read, so a mistake in either exits with 1 even if the window is wrong.
+- A TIME or a LENGTH may have any number of digits. One that's too large for any trace is outside
+  this one, and as a margin it reaches both ends.
+- A violation that begins or ends exactly at a window's edge gets no `<` or `>` there, and nor does
+  one that lasts until the trace's end.
+- How the trace ends lasts no time, so `--around` and `Violations outside this window` don't count it.
+- In the picture, a span or a violation that crosses the window's edge is as long as its part inside.
+- An axis label is a whole number of µs, ms or s. A smaller window has fewer ticks if its labels are
+  long.
 - `--out` is refused if it names one of the inputs.

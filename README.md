@@ -78,6 +78,10 @@ Last comes a line such as `The trace ends with soc asleep and cpu active` for ea
 so once all the lines have taken effect, with or without `end`. That's how a capture looks when the
 violation hangs the chip. The report only says a bare `No violations` if it has nothing to list.
 
+An unknown state at the very last timestamp doesn't change the report, since it lasts no time. So a
+trace whose last line puts a parent to sleep over a child that was never mentioned, or wakes a child
+of an unknown parent, can still get a bare `No violations`, though a hang could hide there.
+
 ## The picture
 
 A violation puts red stripes and a red bar on the parent, and a paler bar on the child. A triangle
