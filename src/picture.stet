@@ -29,8 +29,10 @@ fn times(during: Interval) -> Text { "{during.from}..{during.to} µs" }
 pub fn svg(recorded: Trace) -> Text {
   domains = recorded.chip.domains
   scale = Scale { whole: Interval { from: recorded.start, to: recorded.end } }
-  marks =
-    List.filled_by(domains.size, row => scale.marks(violations.of_child(recorded, row).violations))
+  marks = List.filled_by(
+    domains.size,
+    row => scale.marks(violations.of_child(recorded, row, scale.whole).violations),
+  )
   picture = Picture { recorded, scale, colors: Palette(recorded.chip.states), marks }
   var labels_width = 0
   for domain in domains {

@@ -13,7 +13,8 @@ pub fn text(recorded: Trace) -> Text {
 
 // The last headings are in parentheses, to tell them from a state called "unknown" or "total".
 fn residency_table(recorded: Trace) -> Text {
-  residencies = List.filled_by(recorded.timelines.size, row => recorded.residency(row))
+  residencies =
+    List.filled_by(recorded.timelines.size, row => recorded.residency(row, recorded.whole()))
   has_unknown = residencies.any(residency => residency.unknown > 0)
 
   var headings: List<Text> = ["domain"]
@@ -42,7 +43,7 @@ fn findings(recorded: Trace) -> Text {
   }
 
   claim (result == "No violations\n")
-    == every child in 0..recorded.chip.domains.size { is_clear(recorded, child) }
+    == every child in 0..recorded.chip.domains.size { is_clear(recorded, child, recorded.whole()) }
 
   domains = recorded.chip.domains
   var violated: List<List<Text>> = [["parent", "child", "count", "total", "first", "longest"]]
@@ -50,11 +51,11 @@ fn findings(recorded: Trace) -> Text {
   var endings = ""
   for row, domain in domains {
     invariant (violated.size == 1 and unchecked.size == 1 and endings.is_empty())
-      == every child in 0..row { is_clear(recorded, child) }
+      == every child in 0..row { is_clear(recorded, child, recorded.whole()) }
 
     parent = domain.parent else continue
     pair: List<Text> = [domains[parent].name, domain.name]
-    found = violations.of_child(recorded, row)
+    found = violations.of_child(recorded, row, recorded.whole())
     if not found.violations.is_empty() { violated.push(pair + summary(found.violations)) }
     if found.unchecked > 0 { unchecked.push(pair + ["{found.unchecked}"]) }
     if found.ends_in_violation {

@@ -8,6 +8,8 @@ pub data Interval { from: Time, to: Time } where from < to
 
 pub fn Interval.length(self) -> Int { @to - @from }
 
+pub fn Interval.contains(self, other: Interval) -> Bool { @from <= other.from and other.to <= @to }
+
 pub spec fn covers(interval: Interval, time: Int) -> Bool { interval.from <= time < interval.to }
 
 // `state` is a position in the chip's states, or none if the trace hasn't given one yet.
@@ -76,6 +78,26 @@ pub fn Timeline.span_at(self, time: Time) -> Span {
 pub fn Timeline.overlapping(self, during: Interval) -> [Span] {
   first = @spans.partition_point(span => span.during.to <= during.from)
   @spans[first..@spans.partition_point(span => span.during.from < during.to)]
+}
+
+// The part of the timeline that's in `window`, with the spans at its edges cut there.
+pub fn Timeline.within(self, window: Interval) -> Timeline {
+  require @start <= window.from and window.to <= @end
+  claim result.start == window.from and result.end == window.to
+  claim every time: Int {
+    every state: Size? {
+      is_in_state(result.spans, state, time)
+        == (covers(window, time) and is_in_state(@spans, state, time))
+    }
+  }
+
+  var part = Timeline(window.from)
+  for span in @spans {
+    until = min(span.during.to, window.to)
+    if until > part.end { part.extend(until, span.state) }
+  }
+
+  part
 }
 
 pub spec fn is_in_state(spans: [Span], state: Size?, time: Int) -> Bool {

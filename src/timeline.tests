@@ -19,3 +19,14 @@ test "the longest possible trace adds up" {
   timeline.extend(Int.max_value(), 1)
   expect residency(timeline.spans, 2).total() == Int.max_value()
 }
+
+test "a window cuts the spans that cross its edges, and leaves out those that only touch it" {
+  var timeline = Timeline(10)
+  timeline.extend(12, none)
+  timeline.extend(20, 0)
+  timeline.extend(30, 1)
+  expect timeline.within(Interval { from: 11, to: 21 }).spans
+    == [span(11, 12, none), span(12, 20, 0), span(20, 21, 1)]
+  expect timeline.within(Interval { from: 12, to: 20 }).spans == [span(12, 20, 0)]
+  expect timeline.within(Interval { from: 14, to: 15 }).spans == [span(14, 15, 0)]
+}

@@ -3,7 +3,7 @@
 import ./chip { Chip }
 import ./entries { Change, Entry, can_follow, spells, state_at, time_spent, words_of }
 import ./lines { Mistake, is_readable, mistake }
-import ./timeline { Residency, Time, Timeline, boundary, is_in_state, time_in }
+import ./timeline { Interval, Residency, Time, Timeline, boundary, is_in_state, time_in }
 
 // What a chip did. There's a timeline for each of its domains, and they all cover the same time.
 // `final_states` includes the changes at `end`, which last no time and so are in no timeline.
@@ -11,7 +11,7 @@ pub type Trace {
   pub readonly chip: Chip,
   pub readonly start: Time,
   pub readonly end: Time,
-  pub readonly timelines: List<Timeline>,
+  pub readonly timelines: List<Frozen<Timeline>>,
   pub readonly final_states: List<Size?>,
   pub readonly entries: ProofOnly<List<Entry>>,
 }
@@ -39,30 +39,44 @@ pub spec fn agrees_with(history: Timeline, entries: [Entry], row: Int) -> Bool {
 
 pub fn Trace.duration(self) -> Int { @end - @start }
 
-pub fn Trace.residency(self, row: Size) -> Residency {
-  require row < @timelines.size
+pub fn Trace.whole(self) -> Interval { Interval { from: @start, to: @end } }
+
+// A domain's history in a window. The whole of it is shared, since it may have millions of spans.
+pub fn Trace.timeline(self, row: Size, window: Interval) -> Frozen<Timeline> {
+  require row < @timelines.size, @whole().contains(window)
+  claim result.start == window.from and result.end == window.to
+
+  // Every microsecond has the state that the lines give it, whatever the window.
+  claim agrees_with(result, @entries, row)
+
+  if window == @whole() { @timelines[row] } else { Frozen.of(@timelines[row].within(window)) }
+}
+
+pub fn Trace.residency(self, row: Size, window: Interval) -> Residency {
+  require row < @timelines.size, @whole().contains(window)
   claim result.by_state.size == @chip.states.size
   claim every state in 0..@chip.states.size {
-    result.by_state[state] == time_in(@timelines[row].spans, state)
+    result.by_state[state] == time_in(@timeline(row, window).spans, state)
   }
 
-  claim result.unknown == time_in(@timelines[row].spans, none)
-  claim result.by_state.sum() + result.unknown == @end - @start
+  claim result.unknown == time_in(@timeline(row, window).spans, none)
+  claim result.by_state.sum() + result.unknown == window.to - window.from
 
   // Every microsecond is credited to the state that the lines put the domain in.
   claim every state in 0..@chip.states.size {
-    result.by_state[state] == time_spent(@entries, row, state, @start, @end)
+    result.by_state[state] == time_spent(@entries, row, state, window.from, window.to)
   }
 
-  claim result.unknown == time_spent(@entries, row, none, @start, @end)
+  claim result.unknown == time_spent(@entries, row, none, window.from, window.to)
 
+  history = @timeline(row, window)
   prove every state: Size? {
-    time_in(@timelines[row].spans, state) == time_spent(@entries, row, state, @start, @end)
+    time_in(history.spans, state) == time_spent(@entries, row, state, window.from, window.to)
   } by {
-    spans_count_moments(@timelines[row], @entries, row, state, @timelines[row].spans.size)
+    spans_count_moments(history, @entries, row, state, history.spans.size)
   }
 
-  timeline.residency(@timelines[row].spans, @chip.states.size)
+  timeline.residency(history.spans, @chip.states.size)
 }
 
 // Adding up the first `count` spans is the same as looking at each microsecond that they cover.
@@ -220,10 +234,10 @@ pub fn Reader.finish(take self) -> Trace {
     fail Mistake { line_number: none, message: "it covers no time; close it with a line TIME end" }
   }
 
-  var timelines = List<Timeline>()
+  var timelines = List<Frozen<Timeline>>()
   for edit track in @tracks {
     track.history.extend(end, track.state)
-    timelines.push(replace(edit track.history, Timeline(start)))
+    timelines.push(Frozen.of(replace(edit track.history, Timeline(start))))
   }
 
   final_states = @tracks.map(track => track.state)

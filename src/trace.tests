@@ -5,25 +5,34 @@ fn refusal(text: Str) -> Text {
   "accepted"
 }
 
+fn Trace.in_all(self, row: Size) -> Residency { @residency(row, @whole()) }
+
 test "a state lasts until the domain's next change, or the end" {
   recorded = read_trace("100 soc on\n110 cpu nap # late\n\n130 soc off\n200 end\n# done")
   expect recorded.duration() == 100
-  expect recorded.residency(0) == Residency { by_state: [30, 0, 0, 70], unknown: 0 }
-  expect recorded.residency(1) == Residency { by_state: [0, 0, 90, 0], unknown: 10 }
-  expect recorded.residency(3) == Residency { by_state: [0, 0, 0, 0], unknown: 100 }
+  expect recorded.in_all(0) == Residency { by_state: [30, 0, 0, 70], unknown: 0 }
+  expect recorded.in_all(1) == Residency { by_state: [0, 0, 90, 0], unknown: 10 }
+  expect recorded.in_all(3) == Residency { by_state: [0, 0, 0, 0], unknown: 100 }
+}
+
+test "a window keeps the states that were in force at its start" {
+  recorded = read_trace("100 soc on\n110 cpu nap\n130 soc off\n200 end")
+  window = Interval { from: 105, to: 140 }
+  expect recorded.residency(0, window) == Residency { by_state: [25, 0, 0, 10], unknown: 0 }
+  expect recorded.residency(1, window) == Residency { by_state: [0, 0, 30, 0], unknown: 5 }
 }
 
 test "without an end line, the trace stops at its last change" {
-  expect read_trace("5 soc on\n9 soc off").residency(0).by_state == [4, 0, 0, 0]
+  expect read_trace("5 soc on\n9 soc off").in_all(0).by_state == [4, 0, 0, 0]
 }
 
 test "of a domain's changes at one time, the last one holds" {
-  expect read_trace("0 soc on\n0 soc off\n0 soc nap\n4 end").residency(0).by_state == [0, 0, 4, 0]
+  expect read_trace("0 soc on\n0 soc off\n0 soc nap\n4 end").in_all(0).by_state == [0, 0, 4, 0]
 }
 
 test "a domain may be called end" {
   recorded = read_trace("0 end on\n3 end", "[states]\non 0\n[domains]\nend")
-  expect recorded.residency(0).by_state == [3]
+  expect recorded.in_all(0).by_state == [3]
 }
 
 test "each mistake is refused with its line" {

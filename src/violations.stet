@@ -54,9 +54,9 @@ spec fn is_unchecked_at(recorded: Trace, child: Int, time: Int) -> Bool {
     and is_unchecked(depth_at(recorded, parent, time), depth_at(recorded, child, time))
 }
 
-// How many of a pair's microseconds before `until` are unchecked.
-spec fn unchecked_time(recorded: Trace, child: Int, until: Int) -> Int {
-  range_list(recorded.start, until).count(time => is_unchecked_at(recorded, child, time))
+// How many of a pair's microseconds from `from` up to `to` are unchecked.
+spec fn unchecked_time(recorded: Trace, child: Int, from: Int, to: Int) -> Int {
+  range_list(from, to).count(time => is_unchecked_at(recorded, child, time))
 }
 
 // Whether a child is active under its sleeping parent once all the lines have taken effect.
@@ -66,11 +66,12 @@ pub spec fn ends_in_violation(recorded: Trace, child: Int) -> Bool {
     and depth_at(recorded, parent, recorded.end) > 0
 }
 
-// Whether there's nothing to report about a domain and its parent.
-pub spec fn is_clear(recorded: Trace, child: Int) -> Bool {
-  not ends_in_violation(recorded, child) and every time in recorded.start..recorded.end {
-    not is_violated_at(recorded, child, time) and not is_unchecked_at(recorded, child, time)
-  }
+// Whether a window has nothing to report about a domain and its parent.
+pub spec fn is_clear(recorded: Trace, child: Int, window: Interval) -> Bool {
+  not (window.to == recorded.end and ends_in_violation(recorded, child))
+    and every time in window.from..window.to {
+      not is_violated_at(recorded, child, time) and not is_unchecked_at(recorded, child, time)
+    }
 }
 
 // Whether the lines leave it open that a domain was in `state`.
@@ -90,32 +91,34 @@ pub spec fn rules_out_violations(recorded: Trace) -> Bool {
   }
 }
 
-// What a trace shows of a domain and its parent.
+// What a window of a trace shows of a domain and its parent.
 pub data Findings {
-  violations: List<Interval> = [],
-  unchecked: Int = 0,  // microseconds in which an unknown state could hide a violation
-  ends_in_violation: Bool = false,
+  violations: List<Interval> = [],  // cut at the window's edges
+  unchecked: Int = 0,               // microseconds in which an unknown state could hide a violation
+  ends_in_violation: Bool = false,  // only if the window reaches the trace's end
 }
 
 // Compares the domain in `row` with its parent. It walks both timelines at once, stopping wherever
 // either of them changes.
-pub fn of_child(recorded: Trace, row: Size) -> Findings {
-  require row < recorded.timelines.size
+pub fn of_child(recorded: Trace, row: Size, window: Interval) -> Findings {
+  require row < recorded.timelines.size, recorded.whole().contains(window)
   claim are_separate(result.violations)
   claim every time: Int {
     includes(result.violations, time)
-      == (recorded.chip.domains[row].parent is some(parent)
+      == (covers(window, time)
+        and recorded.chip.domains[row].parent is some(parent)
         and is_active_at(recorded.timelines[row], recorded.chip.states, time)
         and is_asleep_at(recorded.timelines[parent], recorded.chip.states, time))
   }
 
   claim every time: Int {
-    includes(result.violations, time) == is_violated_at(recorded, row, time)
+    includes(result.violations, time)
+      == (covers(window, time) and is_violated_at(recorded, row, time))
   }
 
-  claim result.unchecked == unchecked_time(recorded, row, recorded.end)
-  claim result.ends_in_violation == ends_in_violation(recorded, row)
-  claim is_clear(recorded, row)
+  claim result.unchecked == unchecked_time(recorded, row, window.from, window.to)
+  claim result.ends_in_violation == (window.to == recorded.end and ends_in_violation(recorded, row))
+  claim is_clear(recorded, row, window)
     == (result.violations.is_empty() and result.unchecked == 0 and not result.ends_in_violation)
 
   // Unchecked time is never counted as a violation.
@@ -124,8 +127,8 @@ pub fn of_child(recorded: Trace, row: Size) -> Findings {
   }
 
   parent_row = recorded.chip.domains[row].parent else return Findings {}
-  parent = recorded.timelines[parent_row]
-  child = recorded.timelines[row]
+  parent = recorded.timeline(parent_row, window)
+  child = recorded.timeline(row, window)
   states = recorded.chip.states
   var found = List<Interval>(), unchecked = 0, now = parent.start, in_parent = 0, in_child = 0
   while now < parent.end {
@@ -141,14 +144,15 @@ pub fn of_child(recorded: Trace, row: Size) -> Findings {
         == (time < now and is_active_at(child, states, time) and is_asleep_at(parent, states, time))
     }
 
-    invariant parent.start <= now <= parent.end and unchecked == unchecked_time(recorded, row, now)
+    invariant parent.start <= now <= parent.end
+      and unchecked == unchecked_time(recorded, row, window.from, now)
     invariant (unchecked > 0)
-      == any time in recorded.start..now { is_unchecked_at(recorded, row, time) }
+      == any time in window.from..now { is_unchecked_at(recorded, row, time) }
 
     above = parent.spans[in_parent]
     below = child.spans[in_child]
     next = min(above.during.to, below.during.to)
-    proof range_list_join(recorded.start, now, next)
+    proof range_list_join(window.from, now, next)
     prove every time in now..next {
       state_at(recorded.entries, parent_row, time) == above.state
         and state_at(recorded.entries, row, time) == below.state
@@ -165,13 +169,20 @@ pub fn of_child(recorded: Trace, row: Size) -> Findings {
     now = next
   }
 
-  prove every time: Int { includes(found, time) == is_violated_at(recorded, row, time) }
+  prove every time: Int {
+    includes(found, time) == (covers(window, time) and is_violated_at(recorded, row, time))
+  }
+
   prove if found.first() is some(first) {
     includes(found, first.from) and is_violated_at(recorded, row, first.from)
   }
 
   ending = judge(recorded.final_states[parent_row], recorded.final_states[row], states)
-  Findings { violations: found, unchecked, ends_in_violation: ending == :violation }
+  Findings {
+    violations: found,
+    unchecked,
+    ends_in_violation: window.to == recorded.end and ending == :violation,
+  }
 }
 
 type Verdict = fine | violation | unchecked

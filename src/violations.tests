@@ -3,10 +3,13 @@ import ./samples { read_trace }
 const cpu = 1
 const core = 2
 
+fn in_all(text: Str, row: Size) -> Findings {
+  recorded = read_trace(text)
+  of_child(recorded, row, recorded.whole())
+}
+
 fn found(text: Str, row: Size) -> Text {
-  of_child(read_trace(text), row).violations
-    .map(interval => "{interval.from}..{interval.to}")
-    .join(" ")
+  in_all(text, row).violations.map(interval => "{interval.from}..{interval.to}").join(" ")
 }
 
 test "a violation lasts while the child is active and the parent sleeps" {
@@ -45,12 +48,11 @@ test "an unknown state can't hide a violation under an active parent, or over a 
     ("0 cpu nap\n", 0),
     ("0 soc off\n4 cpu on\n", 4),
   )
-  expect of_child(read_trace("0 gpu off\n{lines}9 end"), cpu).unchecked == unchecked
+  expect in_all("0 gpu off\n{lines}9 end", cpu).unchecked == unchecked
 }
 
 test "the longest possible trace can be unchecked throughout" {
-  expect of_child(read_trace("0 soc off\n{Int.max_value()} end"), cpu)
-    == Findings { unchecked: Int.max_value() }
+  expect in_all("0 soc off\n{Int.max_value()} end", cpu) == Findings { unchecked: Int.max_value() }
 }
 
 test "how a trace ends goes by each domain's last line, and needs both states to be known" {
@@ -61,5 +63,14 @@ test "how a trace ends goes by each domain's last line, and needs both states to
     ("0 soc on\n9 soc off", false),
     ("0 cpu off\n9 cpu on", false),
   )
-  expect of_child(read_trace(lines), cpu).ends_in_violation == expected
+  expect in_all(lines, cpu).ends_in_violation == expected
+}
+
+test "a window has only its own time, and the ending only if it reaches the end" {
+  recorded = read_trace("0 soc off\n4 cpu on\n6 cpu off\n7 cpu on\n9 end")
+  expect of_child(recorded, cpu, Interval { from: 1, to: 5 })
+    == Findings { violations: [Interval { from: 4, to: 5 }], unchecked: 3 }
+  expect of_child(recorded, cpu, Interval { from: 6, to: 7 }) == Findings {}
+  expect of_child(recorded, cpu, Interval { from: 8, to: 9 })
+    == Findings { violations: [Interval { from: 8, to: 9 }], ends_in_violation: true }
 }
