@@ -6,16 +6,23 @@ import ./chip
 import ./lines { Mistake }
 import ./picture
 import ./report
+import ./timeline { Interval }
+import ./times { Instant }
 import ./trace { Trace }
+import ./zoom
 
 // Prints how long each of a chip's power domains spent in each state, and draws them as an SVG.
 data Options {
   chip: cli.File,   // the [states] with their depths, and an indented tree of [domains]
   trace: cli.File,  // a line TIME DOMAIN STATE for each change, and optionally TIME end
   out: cli.File,    // where to save the picture
+  from: Instant?,   // where the window starts: a timestamp, or a time since the start like +24.5s
+  to: Instant?,     // where the window ends, which it doesn't include
 }
 
-Options is cli.Cli { chip as "CHIP", trace as "TRACE", out as "-o --out SVG" }
+Options is cli.Cli {
+  chip as "CHIP", trace as "TRACE", out as "-o --out SVG", from as "--from TIME", to as "--to TIME"
+}
 
 data Failure { exit_code: u8, message: Text }
 
@@ -47,10 +54,21 @@ fn refuse_to_overwrite(input: Path, out: Path) {
   }
 }
 
+fn choose_window(options: Options, recorded: Trace) -> Interval {
+  zoom.between(recorded, options.from, options.to) catch e {
+    fail Failure { exit_code: 2, message: e.message }
+  }
+}
+
 fn run(options: Options) {
   // Refused input leaves the picture's file untouched, and gets no report.
   claim before io.save_or_print(_, _) { read_trace returned _ }
   claim before io.with_stdout(_) { read_trace returned _ }
+
+  // So does a window that's refused, and the trace's own mistakes are found first.
+  claim before io.save_or_print(_, _) { choose_window returned _ }
+  claim before io.with_stdout(_) { choose_window returned _ }
+  claim before choose_window(_, _) { read_trace returned _ }
 
   // Success means that the picture was saved and the report was printed.
   claim if succeeds { io.save_or_print returned _ and io.with_stdout returned _ }
@@ -68,12 +86,14 @@ fn run(options: Options) {
     fail Failure { exit_code: 2, message: e.unquoted() }
   }
 
+  window = choose_window(options, recorded)
+
   // The picture comes first, so that it's still saved if the report is piped to `head`.
   io.save_or_print(out, add => add(picture.svg(recorded))) catch e {
     fail Failure { exit_code: 3, message: e.unquoted() }
   }
 
-  io.with_stdout(add => add(report.text(recorded))) catch e {
+  io.with_stdout(add => add(report.text(recorded, window))) catch e {
     fail Failure { exit_code: 3, message: "the report is incomplete: {e.text()}" }
   }
 }

@@ -2,7 +2,7 @@
 import server/scenarios {
   CommandResult, main_host, read_file, run_command, start_command, write_file,
 }
-import ./model { Draft, Sample }
+import ./model { Draft, Edge, Sample }
 import ./samples { small_chip }
 
 const small_trace = """
@@ -273,10 +273,140 @@ test "a reader that goes away ends the tool with 141" with scenarios {
   })
 }
 
+const radio_chip = "[states]\nrun 0\nret 1\noff 2\n[domains]\nsoc\n  cpu\n  radio\n    phy\n"
+
+// The cpu's violation is 5600..5650, and the phy's are 5100..5400, 5420..5500 and 7000..7010.
+const radio_trace = """
+  5000 soc run
+  5000 cpu run
+  5000 radio run
+  5000 phy run
+  5100 radio off
+  5400 phy off
+  5420 phy run
+  5500 phy off
+  5600 soc ret
+  5650 cpu off
+  7000 phy run
+  7010 phy off
+  9000 end
+  """
+
+const hung_trace = """
+  1000 soc off
+  1000 radio off
+  1000 phy off
+  1040 cpu off
+  1060 soc run
+  1070 cpu run
+  1100 soc off
+  """
+
+fn with_radio(trace_file: Str, scene: fn()) {
+  with_tool(() => {
+    write_file("chip", radio_chip)
+    write_file("trace", trace_file)
+    write_file("out.svg", "old")
+    scene()
+  })
+}
+
+fn zoomed(options: Str) -> CommandResult { residency("chip trace {options}") }
+
+test "a window that reaches the trace's end says how it ends" with scenarios {
+  stdout = """
+    Residency in microseconds, from 1040 to 1100, in a trace from 1000 to 1100
+
+    domain   run  ret  off  (total)
+    soc       40    0   20       60
+      cpu     30    0   30       60
+      radio    0    0   60       60
+        phy    0    0   60       60
+
+    No violations in the time that could be checked
+
+    The trace ends with soc asleep and cpu active
+
+    """
+  with_radio(hung_trace, () => { expect zoomed("--from +40us") == CommandResult { stdout } })
+}
+
+test "a window that stops short has its unchecked time, but not the ending" with scenarios {
+  stdout = """
+    Residency in microseconds, from 1000 to 1070, in a trace from 1000 to 1100
+
+    domain   run  ret  off  (unknown)  (total)
+    soc       10    0   60          0       70
+      cpu      0    0   30         40       70
+      radio    0    0   70          0       70
+        phy    0    0   70          0       70
+
+    No violations in the time that could be checked
+
+    Unchecked, where an unknown state could hide a violation
+
+    parent  child  total
+    soc     cpu       40
+
+    """
+  with_radio(hung_trace, () => { expect zoomed("--to 1070") == CommandResult { stdout } })
+}
+
+test "a window that leaves out one microsecond gets no bare all-clear" with scenarios {
+  with_radio("0 soc run\n0 radio run\n9 end", () => {
+    expect residency().stdout.ends_with("\n\nNo violations\n")
+    expect zoomed(each("--from 1", "--to 8")).stdout.ends_with("\n\nNo violations in this window\n")
+  })
+}
+
+test "a window that's the whole trace changes nothing" with scenarios {
+  with_radio(radio_trace, () => {
+    plain = (residency(), read_file("out.svg"))
+    write_file("out.svg", "old")
+    options = each("--from 5000", "--to 9000", "--from +0s --to +4ms")
+    expect (zoomed(options), read_file("out.svg")) == plain
+  })
+}
+
+test "a window that isn't in the trace is refused, with the trace's start and end" with scenarios {
+  (options, problem) = each(
+    ("--from 350 --to 5620", "--from is outside the trace"),
+    ("--from 4999", "--from is outside the trace"),
+    ("--from 99999999999999999999", "--from is outside the trace"),
+    ("--to 9001", "--to is outside the trace"),
+    ("--to +4.001ms", "--to is outside the trace"),
+    ("--to +9223372036854775807us", "--to is outside the trace"),
+    ("--to +99999999999999999999s", "--to is outside the trace"),
+    ("--from 9000", "the window from 9000 to 9000 is empty"),
+    ("--to +0us", "the window from 5000 to 5000 is empty"),
+    ("--from +2ms --to 6000", "the window from 7000 to 6000 is backward"),
+  )
+  with_radio(radio_trace, () => {
+    expect zoomed(options) == refused(2, "{problem}; the trace runs from 5000 to 9000")
+    expect read_file("out.svg") == "old"
+  })
+}
+
+test "a malformed time is refused, and its option is named" with scenarios {
+  (option, value) = (each("--from", "--to"), each("", "-1", "+5", "5us", "+0.5us", "+1.s", "6e3"))
+  with_radio(radio_trace, () => {
+    outcome = zoomed("{option}={value}")
+    expect outcome.exit_code == 2 and outcome.stdout == "" and read_file("out.svg") == "old"
+    expect outcome.stderr.contains("{option} must be a timestamp")
+  })
+}
+
+test "a mistake after the window is still refused" with scenarios {
+  with_radio(radio_trace.replace("7010 phy off", "7010 phy of"), () => {
+    expect zoomed("--to 5200") == refused(1, "trace:12: the chip has no state 'of'")
+    expect read_file("out.svg") == "old"
+  })
+}
+
 // The model below is written from the spec. It looks at one microsecond at a time.
 fn model_time_in(sample: Sample, row: Int, state: Size?) -> Int {
   var count = 0
-  for moment in sample.start..sample.end {
+  for moment in sample.from..sample.to {
     if sample.state_at(row, moment) == state { count += 1 }
   }
 
@@ -286,7 +416,7 @@ fn model_time_in(sample: Sample, row: Int, state: Size?) -> Int {
 // Returns each run of violating microseconds, as its start and its end.
 fn model_violations(sample: Sample, child: Int) -> List<(Int, Int)> {
   var runs = List<(Int, Int)>()
-  for moment in sample.start..sample.end {
+  for moment in sample.from..sample.to {
     if not sample.is_violated_at(child, moment) { continue }
     if runs.last() is some((_, end)) and end == moment {
       runs[runs.size - 1].1 += 1
@@ -329,7 +459,7 @@ fn model_unchecked_lines(sample: Sample) -> List<Text> {
   for row, child in sample.domains {
     parent = child.parent else continue
     var total = 0
-    for moment in sample.start..sample.end {
+    for moment in sample.from..sample.to {
       if sample.is_unchecked_at(row, moment) { total += 1 }
     }
 
@@ -349,6 +479,7 @@ fn model_unchecked_lines(sample: Sample) -> List<Text> {
 }
 
 fn model_ending_lines(sample: Sample) -> List<Text> {
+  if sample.to < sample.end { return [] }
   var expected = List<Text>()
   for row, child in sample.domains {
     parent = child.parent else continue
@@ -365,8 +496,9 @@ fn model_ending_lines(sample: Sample) -> List<Text> {
 fn model_report(sample: Sample) -> List<Text> {
   states = sample.shallowest_first()
   names = states.map(state => copy sample.states[state].name).join(" ")
+  context = if sample.is_whole() { "" } else { ", in a trace from {sample.start} to {sample.end}" }
   var expected: List<Text> = [
-    "Residency in microseconds, from {sample.start} to {sample.end}",
+    "Residency in microseconds, from {sample.from} to {sample.to}{context}",
     "",
     if sample.has_unknown() {
       "domain {names} (unknown) (total)"
@@ -378,7 +510,7 @@ fn model_report(sample: Sample) -> List<Text> {
     var line = "  ".repeat(domain.level) + domain.name
     for state in states { line.add(" {model_time_in(sample, row, state)}") }
     if sample.has_unknown() { line.add(" {model_time_in(sample, row, none)}") }
-    expected.push("{line} {sample.end - sample.start}")
+    expected.push("{line} {sample.to - sample.from}")
   }
 
   violated = model_violation_lines(sample)
@@ -387,7 +519,7 @@ fn model_report(sample: Sample) -> List<Text> {
     expected.push("")
     expected.push(
       if doubts.is_empty() {
-        "No violations"
+        if sample.is_whole() { "No violations" } else { "No violations in this window" }
       } else {
         "No violations in the time that could be checked"
       }
@@ -413,12 +545,25 @@ test "the report matches a slow model, on any chip" (draft: Draft) with scenario
   })
 }
 
-test "a mistake on any line is refused, and the old picture is kept" (
+test "a window's report matches the slow model too" (draft: Draft, edges: [Edge; 2])
+    with scenarios {
+  sample = draft.sample(delays: [0, 1, 2, 3]).zoomed(edges)
+  with_tool(() => {
+    write_file("chip", sample.chip_file())
+    write_file("trace", sample.trace_file())
+    outcome = residency("chip trace --from {sample.from} --to +{sample.to - sample.start}us")
+    expect outcome.exit_code == 0
+    expect outcome.stdout.lines().map(line => without_padding(line)) == model_report(sample)
+  })
+}
+
+test "a mistake on any line is refused, whatever the window, and the old picture is kept" (
   draft: Draft,
+  edges: [Edge; 2],
   is_chip: Bool,
   position: u8,
 ) with scenarios {
-  sample = draft.sample(delays: [0, 1, 2, 3])
+  sample = draft.sample(delays: [0, 1, 2, 3]).zoomed(edges)
   file = if is_chip { "chip" } else { "trace" }
   var text =
     (if is_chip { sample.chip_file() } else { sample.trace_file() }).lines().map(line => copy line)
@@ -429,9 +574,11 @@ test "a mistake on any line is refused, and the old picture is kept" (
     write_file("trace", sample.trace_file())
     write_file(file, text.join("\n"))
     write_file("out.svg", "old")
-    outcome = residency()
-    expect outcome.exit_code == 1 and outcome.stdout == "" and read_file("out.svg") == "old"
-    expect outcome.stderr.starts_with("residency: {file}:{index + 1}: ")
+    for window in ["", " --from {sample.from} --to {sample.to}", " --from +2us --to +1us"] {
+      outcome = residency("chip trace{window}")
+      expect outcome.exit_code == 1 and outcome.stdout == "" and read_file("out.svg") == "old"
+      expect outcome.stderr.starts_with("residency: {file}:{index + 1}: ")
+    }
   })
 }
 

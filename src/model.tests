@@ -32,13 +32,16 @@ pub data Domain { name: Text, parent: Size?, level: Int }
 pub data State { name: Text, depth: Int }
 pub data Line { time: Int, row: Size, state: Size }
 
-// `states` is in the file's order. The trace runs from its first line's time until `end`.
+// `states` is in the file's order. The trace runs from its first line's time until `end`, and the
+// window from `from` up to `to`.
 pub data Sample {
   domains: List<Domain>,
   states: List<State>,
   lines: List<Line>,
   start: Int,
   end: Int,
+  from: Int,
+  to: Int,
   has_end_line: Bool,
 }
 
@@ -80,8 +83,26 @@ pub fn Draft.sample(self, delays: [Int]) -> Sample {
     time
   }
 
-  Sample { domains, states, lines, start, end, has_end_line }
+  Sample { domains, states, lines, start, end, from: start, to: end, has_end_line }
 }
+
+// A window's edge, which is some way past the start, a line or the end. It's often exactly on one.
+pub data Edge { after: u8, by: u32? }
+
+fn Sample.time_of(self, edge: Edge) -> Int {
+  times = @edges(@start, @end)
+  time = times[Int(edge.after) % times.size] + Int(edge.by else 0)
+  @start + (time - @start) % (@end - @start + 1)
+}
+
+// The same sample, with a window between two edges, or one microsecond long if they're the same.
+pub fn Sample.zoomed(self, edges: [Edge; 2]) -> Sample {
+  (one, other) = (@time_of(edges[0]), @time_of(edges[1]))
+  from = min(min(one, other), @end - 1)
+  Sample { ..self, from, to: max(max(one, other), from + 1) }
+}
+
+pub fn Sample.is_whole(self) -> Bool { @from == @start and @to == @end }
 
 pub fn Sample.chip_file(self) -> Text {
   "[states]\n"
@@ -105,7 +126,7 @@ pub fn Sample.state_at(self, row: Int, moment: Int) -> Size? {
 }
 
 pub fn Sample.has_unknown(self) -> Bool {
-  Set.of(@lines.filter(line => line.time == @start).map(line => line.row)).size < @domains.size
+  Set.of(@lines.filter(line => line.time <= @from).map(line => line.row)).size < @domains.size
 }
 
 pub fn Sample.is_violated_at(self, child: Int, moment: Int) -> Bool {

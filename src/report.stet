@@ -4,17 +4,18 @@ import ./timeline { Interval }
 import ./trace { Trace }
 import ./violations { ends_in_violation, is_clear, rules_out_violations }
 
-pub fn text(recorded: Trace) -> Text {
-  "Residency in microseconds, from {recorded.start} to {recorded.end}\n\n"
-    + residency_table(recorded)
-    + "\n"
-    + findings(recorded)
+pub fn text(recorded: Trace, window: Interval) -> Text {
+  var heading = "Residency in microseconds, from {window.from} to {window.to}"
+  if window != recorded.whole() {
+    heading.add(", in a trace from {recorded.start} to {recorded.end}")
+  }
+
+  "{heading}\n\n" + residency_table(recorded, window) + "\n" + findings(recorded, window)
 }
 
 // The last headings are in parentheses, to tell them from a state called "unknown" or "total".
-fn residency_table(recorded: Trace) -> Text {
-  residencies =
-    List.filled_by(recorded.timelines.size, row => recorded.residency(row, recorded.whole()))
+fn residency_table(recorded: Trace, window: Interval) -> Text {
+  residencies = List.filled_by(recorded.timelines.size, row => recorded.residency(row, window))
   has_unknown = residencies.any(residency => residency.unknown > 0)
 
   var headings: List<Text> = ["domain"]
@@ -36,14 +37,18 @@ fn residency_table(recorded: Trace) -> Text {
 }
 
 // There's a line for each pair of domains, since one bug can repeat a million times in a trace.
-fn findings(recorded: Trace) -> Text {
+fn findings(recorded: Trace, window: Interval) -> Text {
   claim if result == "No violations\n" { rules_out_violations(recorded) }
   claim if result == "No violations\n" {
     every child in 0..recorded.chip.domains.size { not ends_in_violation(recorded, child) }
   }
 
   claim (result == "No violations\n")
-    == every child in 0..recorded.chip.domains.size { is_clear(recorded, child, recorded.whole()) }
+    == (window == recorded.whole()
+      and every child in 0..recorded.chip.domains.size { is_clear(recorded, child, window) })
+  claim (result == "No violations in this window\n")
+    == (window != recorded.whole()
+      and every child in 0..recorded.chip.domains.size { is_clear(recorded, child, window) })
 
   domains = recorded.chip.domains
   var violated: List<List<Text>> = [["parent", "child", "count", "total", "first", "longest"]]
@@ -51,11 +56,11 @@ fn findings(recorded: Trace) -> Text {
   var endings = ""
   for row, domain in domains {
     invariant (violated.size == 1 and unchecked.size == 1 and endings.is_empty())
-      == every child in 0..row { is_clear(recorded, child, recorded.whole()) }
+      == every child in 0..row { is_clear(recorded, child, window) }
 
     parent = domain.parent else continue
     pair: List<Text> = [domains[parent].name, domain.name]
-    found = violations.of_child(recorded, row, recorded.whole())
+    found = violations.of_child(recorded, row, window)
     if not found.violations.is_empty() { violated.push(pair + summary(found.violations)) }
     if found.unchecked > 0 { unchecked.push(pair + ["{found.unchecked}"]) }
     if found.ends_in_violation {
@@ -76,7 +81,7 @@ fn findings(recorded: Trace) -> Text {
       + format_table(violated, name_columns: 2)
       + doubts
   } else if doubts.is_empty() {
-    "No violations\n"
+    if window == recorded.whole() { "No violations\n" } else { "No violations in this window\n" }
   } else {
     "No violations in the time that could be checked\n" + doubts
   }
