@@ -313,6 +313,63 @@ fn with_radio(trace_file: Str, scene: fn()) {
 
 fn zoomed(options: Str) -> CommandResult { residency("chip trace {options}") }
 
+test "a violation that crosses a window's edge is cut there, and marked" with scenarios {
+  stdout = """
+    Residency in microseconds, from 5350 to 5620, in a trace from 5000 to 9000
+
+    domain   run  ret  off  (total)
+    soc      250   20    0      270
+      cpu    270    0    0      270
+      radio    0    0  270      270
+        phy  130    0  140      270
+
+    Violations, where a parent slept while its child was active
+
+    parent  child  count  total        first      longest
+    soc     cpu        1     20  5600..5620>  5600..5620>
+    radio   phy        2    130  <5350..5400   5420..5500
+
+    Violations outside this window: 1
+
+    """
+  with_radio(radio_trace, () => {
+    expect zoomed("--from 5350 --to 5620") == CommandResult { stdout }
+  })
+}
+
+test "violations that only touch a window are outside it" with scenarios {
+  stdout = """
+    Residency in microseconds, from 5650 to 7000, in a trace from 5000 to 9000
+
+    domain   run   ret   off  (total)
+    soc        0  1350     0     1350
+      cpu      0     0  1350     1350
+      radio    0     0  1350     1350
+        phy    0     0  1350     1350
+
+    No violations in this window
+
+    Violations outside this window: 4
+
+    """
+  with_radio(radio_trace, () => {
+    expect zoomed("--from +0.65ms --to +0.002s") == CommandResult { stdout }
+  })
+}
+
+test "only a cut is marked, and of parts that are equally long the first is longest"
+    with scenarios {
+  (options, line) = each(
+    ("--from 5101 --to 5399", "radio phy 1 298 <5101..5399> <5101..5399>"),
+    ("--from 5100 --to 5400", "radio phy 1 300 5100..5400 5100..5400"),
+    ("--from 5390 --to 5430", "radio phy 2 20 <5390..5400 <5390..5400"),
+    ("--from 5390 --to 5431", "radio phy 2 21 <5390..5400 5420..5431>"),
+  )
+  with_radio(radio_trace, () => {
+    expect zoomed(options).stdout.lines().any(shown => without_padding(shown) == line)
+  })
+}
+
 test "a window that reaches the trace's end says how it ends" with scenarios {
   stdout = """
     Residency in microseconds, from 1040 to 1100, in a trace from 1000 to 1100
@@ -413,7 +470,7 @@ fn model_time_in(sample: Sample, row: Int, state: Size?) -> Int {
   count
 }
 
-// Returns each run of violating microseconds, as its start and its end.
+// Returns each run of violating microseconds in the window, as its start and its end.
 fn model_violations(sample: Sample, child: Int) -> List<(Int, Int)> {
   var runs = List<(Int, Int)>()
   for moment in sample.from..sample.to {
@@ -428,6 +485,12 @@ fn model_violations(sample: Sample, child: Int) -> List<(Int, Int)> {
   runs
 }
 
+fn model_times(sample: Sample, child: Int, run: (Int, Int)) -> Text {
+  (from, to) = sample.violations(child).first_where(whole => whole.0 <= run.0 < whole.1)
+    else panic("a run is part of one of the whole trace's")
+  "{if from < run.0 { "<" } else { "" }}{run.0}..{run.1}{if to > run.1 { ">" } else { "" }}"
+}
+
 fn model_violation_lines(sample: Sample) -> List<Text> {
   var expected = List<Text>()
   for row, child in sample.domains {
@@ -440,7 +503,7 @@ fn model_violation_lines(sample: Sample) -> List<Text> {
       if to - from > longest.1 - longest.0 { longest = (from, to) }
     }
 
-    times = "{total} {first.0}..{first.1} {longest.0}..{longest.1}"
+    times = "{total} {model_times(sample, row, first)} {model_times(sample, row, longest)}"
     expected.push("{sample.domains[parent].name} {child.name} {runs.size} {times}")
   }
 
@@ -493,6 +556,15 @@ fn model_ending_lines(sample: Sample) -> List<Text> {
   expected
 }
 
+fn model_outside_lines(sample: Sample) -> List<Text> {
+  var count = 0
+  for row in 0..sample.domains.size {
+    count += sample.violations(row).size - model_violations(sample, row).size
+  }
+
+  if count == 0 { [] } else { ["", "Violations outside this window: {count}"] }
+}
+
 fn model_report(sample: Sample) -> List<Text> {
   states = sample.shallowest_first()
   names = states.map(state => copy sample.states[state].name).join(" ")
@@ -526,7 +598,7 @@ fn model_report(sample: Sample) -> List<Text> {
     )
   }
 
-  expected + violated + doubts
+  expected + violated + doubts + model_outside_lines(sample)
 }
 
 // Keeps a line's indentation, and leaves one space between its columns.

@@ -2,7 +2,7 @@
 import unicode { Align }
 import ./timeline { Interval }
 import ./trace { Trace }
-import ./violations { ends_in_violation, is_clear, rules_out_violations }
+import ./violations { Outside, ends_in_violation, is_clear, is_violated_at, rules_out_violations }
 
 pub fn text(recorded: Trace, window: Interval) -> Text {
   var heading = "Residency in microseconds, from {window.from} to {window.to}"
@@ -46,14 +46,21 @@ fn findings(recorded: Trace, window: Interval) -> Text {
   claim (result == "No violations\n")
     == (window == recorded.whole()
       and every child in 0..recorded.chip.domains.size { is_clear(recorded, child, window) })
-  claim (result == "No violations in this window\n")
+  claim result.starts_with("No violations in this window\n")
     == (window != recorded.whole()
       and every child in 0..recorded.chip.domains.size { is_clear(recorded, child, window) })
+
+  // If that's all it says, the rest of the trace has no violation either.
+  claim if result == "No violations in this window\n" {
+    every child in 0..recorded.chip.domains.size {
+      every time: Int { not is_violated_at(recorded, child, time) }
+    }
+  }
 
   domains = recorded.chip.domains
   var violated: List<List<Text>> = [["parent", "child", "count", "total", "first", "longest"]]
   var unchecked: List<List<Text>> = [["parent", "child", "total"]]
-  var endings = ""
+  var endings = "", left_out = 0
   for row, domain in domains {
     invariant (violated.size == 1 and unchecked.size == 1 and endings.is_empty())
       == every child in 0..row { is_clear(recorded, child, window) }
@@ -61,7 +68,12 @@ fn findings(recorded: Trace, window: Interval) -> Text {
     parent = domain.parent else continue
     pair: List<Text> = [domains[parent].name, domain.name]
     found = violations.of_child(recorded, row, window)
-    if not found.violations.is_empty() { violated.push(pair + summary(found.violations)) }
+    outside = violations.outside(recorded, row, window)
+    left_out += outside.count
+    if not found.violations.is_empty() {
+      violated.push(pair + summary(found.violations, window, outside))
+    }
+
     if found.unchecked > 0 { unchecked.push(pair + ["{found.unchecked}"]) }
     if found.ends_in_violation {
       endings.add("The trace ends with {domains[parent].name} asleep and {domain.name} active\n")
@@ -76,7 +88,7 @@ fn findings(recorded: Trace, window: Interval) -> Text {
 
   if not endings.is_empty() { doubts.add("\n" + endings) }
 
-  if violated.size > 1 {
+  inside = if violated.size > 1 {
     "Violations, where a parent slept while its child was active\n\n"
       + format_table(violated, name_columns: 2)
       + doubts
@@ -85,17 +97,26 @@ fn findings(recorded: Trace, window: Interval) -> Text {
   } else {
     "No violations in the time that could be checked\n" + doubts
   }
+
+  if left_out > 0 { inside + "\nViolations outside this window: {left_out}\n" } else { inside }
 }
 
 // The count, the total, the first and the longest of a pair's violations.
-fn summary(found: [Interval]) -> List<Text> {
+fn summary(found: [Interval], window: Interval, outside: Outside) -> List<Text> {
   longest = found.max_by(interval => interval.length()) else panic("there's a violation")
   [
     "{found.size}",
     "{found.sum(interval => interval.length())}",
-    "{found[0].from}..{found[0].to}",
-    "{longest.from}..{longest.to}",
+    marked(found[0], window, outside),
+    marked(longest, window, outside),
   ]
+}
+
+// A violation's times, with < if it began before the window and > if it goes on after it.
+fn marked(during: Interval, window: Interval, outside: Outside) -> Text {
+  opening = if during.from == window.from and outside.is_just_before { "<" } else { "" }
+  closing = if during.to == window.to and outside.is_just_after { ">" } else { "" }
+  "{opening}{during.from}..{during.to}{closing}"
 }
 
 // Aligns the names in the first columns to the left, and the numbers after them to the right.

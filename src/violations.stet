@@ -185,6 +185,34 @@ pub fn of_child(recorded: Trace, row: Size, window: Interval) -> Findings {
   }
 }
 
+// What a window leaves out of a pair's violations.
+pub data Outside {
+  count: Int = 0,                // of those that have no time in the window
+  is_just_before: Bool = false,  // whether the microsecond before the window is a violation
+  is_just_after: Bool = false,
+}
+
+pub fn outside(recorded: Trace, row: Size, window: Interval) -> Outside {
+  require row < recorded.timelines.size
+  claim result.is_just_before == is_violated_at(recorded, row, window.from - 1)
+  claim result.is_just_after == is_violated_at(recorded, row, window.to)
+  claim result.count >= 0
+  claim if window == recorded.whole() { result.count == 0 }
+
+  // A window that has none of a pair's violations can't hide that there are some.
+  claim if every time in window.from..window.to { not is_violated_at(recorded, row, time) } {
+    (result.count > 0) == any time: Int { is_violated_at(recorded, row, time) }
+  }
+
+  if window == recorded.whole() { return Outside {} }
+  found = of_child(recorded, row, recorded.whole()).violations
+  Outside {
+    count: found.count(during => during.to <= window.from or window.to <= during.from),
+    is_just_before: found.any(during => during.from < window.from <= during.to),
+    is_just_after: found.any(during => during.from <= window.to < during.to),
+  }
+}
+
 type Verdict = fine | violation | unchecked
 
 fn judge(parent: Size?, child: Size?, states: [State]) -> Verdict {
