@@ -271,31 +271,48 @@ pub fn Scale.marks(self, violations: [Interval]) -> List<Mark> {
 pub data Tick { column: Int, label: Text }
 
 const most_tick_gaps = 10
+const tick_character_width = 7  // of the axis's font, rounded up
+
+// The pixels that a label needs, with a space on each side.
+pub fn room_for(label: Str) -> Int { (label.char_count() + 2) * tick_character_width }
 
 // Returns the smallest of 1, 2, 5, 10, 20, 50 and so on that doesn't crowd the axis.
-fn tick_step(duration: Int) -> Int {
+fn tick_step(is_roomy: fn(Int) -> Bool) -> Int {
   var power = 1
   loop {
     for factor in [1, 2, 5] {
-      if duration / (factor * power) <= most_tick_gaps { return factor * power }
+      if is_roomy(factor * power) { return factor * power }
     }
 
     power *= 10
   }
 }
 
-pub fn Scale.ticks(self) -> List<Tick> {
-  step = tick_step(@whole.length())
-  (unit, unit_name) = if step >= 1_000_000 {
-    (1_000_000, "s")
+// Its unit is the largest that divides `step`, so it's exact for any multiple of that.
+fn tick_label(elapsed: Int, step: Int) -> Text {
+  if step >= 1_000_000 {
+    "{elapsed / 1_000_000} s"
   } else if step >= 1000 {
-    (1000, "ms")
+    "{elapsed / 1000} ms"
   } else {
-    (1, "µs")
+    "{elapsed} µs"
   }
+}
 
-  List.filled_by(@whole.length() / step + 1, count => {
-    elapsed = count * step
-    Tick { column: @column(@whole.from + elapsed), label: "{elapsed / unit} {unit_name}" }
+// `traced` is the whole trace's time. A window that's far into it has long labels, which need wider
+// gaps. Even the longest takes under a fifth of the strip, so there are still two ticks or more.
+pub fn Scale.ticks(self, traced: Interval) -> List<Tick> {
+  require traced.contains(@whole)
+
+  (from, to) = (@whole.from - traced.from, @whole.to - traced.from)
+  step = tick_step(gap => {
+    @whole.length() / gap <= most_tick_gaps
+      and (@whole == traced or @column(@whole.from + gap) >= room_for(tick_label(to, gap)))
+  })
+
+  first = from.ceil_div(step)
+  List.filled_by(to / step - first + 1, count => {
+    elapsed = (first + count) * step
+    Tick { column: @column(traced.from + elapsed), label: tick_label(elapsed, step) }
   })
 }

@@ -89,7 +89,7 @@ fn run(options: Options) {
   window = choose_window(options, recorded)
 
   // The picture comes first, so that it's still saved if the report is piped to `head`.
-  io.save_or_print(out, add => add(picture.svg(recorded))) catch e {
+  io.save_or_print(out, add => add(picture.svg(recorded, window))) catch e {
     fail Failure { exit_code: 3, message: e.unquoted() }
   }
 

@@ -222,7 +222,10 @@ test "a state called (total), or a mistyped section, is refused with its line" w
 test "it saves the picture" with scenarios {
   with_tool(() => {
     expect residency().exit_code == 0
-    expect read_file("out.svg") == picture.svg(samples.read_trace(small_trace))
+    recorded = samples.read_trace(small_trace)
+    expect read_file("out.svg") == picture.svg(recorded, recorded.whole())
+    expect residency("chip trace --from 420 --to 800").exit_code == 0
+    expect read_file("out.svg") == picture.svg(recorded, Interval { from: 420, to: 800 })
   })
 }
 

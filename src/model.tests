@@ -170,9 +170,14 @@ pub fn Sample.violations(self, child: Int) -> List<(Int, Int)> {
   runs
 }
 
+// The parts of those that are in the window.
+pub fn Sample.violations_inside(self, child: Int) -> List<(Int, Int)> {
+  @violations(child).map(run => (max(run.0, @from), min(run.1, @to))).filter(run => run.0 < run.1)
+}
+
 pub fn Sample.has_violation(self) -> Bool {
   for row in 0..@domains.size {
-    if not @violations(row).is_empty() { return true }
+    if not @violations_inside(row).is_empty() { return true }
   }
 
   false

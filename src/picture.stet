@@ -1,9 +1,10 @@
-// Draws a trace as an SVG: a strip for each domain, under a time axis and above a legend.
+// Draws a window of a trace as an SVG: a strip for each domain, under a time axis and above a
+// legend.
 import markup
 import unicode
-import ./layout { Block, Mark, Scale, strip_height, strip_width }
+import ./layout { Block, Mark, Scale, Tick, strip_height, strip_width }
 import ./palette { Palette }
-import ./timeline { Interval }
+import ./timeline { Interval, Timeline }
 import ./trace { Trace }
 import ./violations
 
@@ -18,7 +19,7 @@ const character_width = 8  // of the monospace font, rounded up
 
 // `marks` has each row's violations against its parent.
 type Picture { recorded: read Trace, scale: Scale, colors: Palette, marks: List<List<Mark>> }
-  claim @scale.whole.from == @recorded.start and @scale.whole.to == @recorded.end
+  claim @recorded.start <= @scale.whole.from and @scale.whole.to <= @recorded.end
 
 fn text_width(text: Str) -> Int { unicode.display_width(text) * character_width }
 
@@ -26,12 +27,14 @@ fn row_top(row: Int) -> Int { rows_top + row * row_pitch }
 
 fn times(during: Interval) -> Text { "{during.from}..{during.to} µs" }
 
-pub fn svg(recorded: Trace) -> Text {
+pub fn svg(recorded: Trace, window: Interval) -> Text {
+  require recorded.whole().contains(window)
+
   domains = recorded.chip.domains
-  scale = Scale { whole: Interval { from: recorded.start, to: recorded.end } }
+  scale = Scale { whole: window }
   marks = List.filled_by(
     domains.size,
-    row => scale.marks(violations.of_child(recorded, row, scale.whole).violations),
+    row => scale.marks(violations.of_child(recorded, row, window).violations),
   )
   picture = Picture { recorded, scale, colors: Palette(recorded.chip.states), marks }
   var labels_width = 0
@@ -44,8 +47,14 @@ pub fn svg(recorded: Trace) -> Text {
   rows = List.filled_by(domains.size, row => picture.row(row, labels_left))
   legend = picture.legend()
   legend_top = row_top(domains.size) + 8
-  left = labels_left - margin
-  width = max(strip_width + 2 * margin, legend.width) + margin - left
+  ticks = scale.ticks(recorded.whole())
+  var left = labels_left - margin, right = max(strip_width + 2 * margin, legend.width) + margin
+  for tick in ticks {
+    reach = layout.room_for(tick.label) / 2
+    (left, right) = (min(left, tick.column - reach), max(right, tick.column + reach))
+  }
+
+  width = right - left
   height = legend_top + legend.height + margin / 2
   document: Html = """
     <svg xmlns="http://www.w3.org/2000/svg" width="{width}" height="{height}" viewBox="{left} 0 {width} {height}" font-family="monospace" font-size="13" fill="#1d2433" shape-rendering="crispEdges">
@@ -54,7 +63,7 @@ pub fn svg(recorded: Trace) -> Text {
     <rect x="{left}" width="{width}" height="{height}" fill="#ffffff"/>
     <text x="{labels_left}" y="34" font-size="18" font-weight="bold">Power domain residency</text>
     <text x="{labels_left}" y="54" fill="#5b6474">{recorded.duration().with_commas()} µs in all. The axis counts from timestamp {recorded.start}.</text>
-    {picture.axis()}{rows}<g transform="translate(0 {legend_top})">
+    {picture.axis(ticks)}{rows}<g transform="translate(0 {legend_top})">
     {legend.parts}</g>
     </svg>
 
@@ -62,10 +71,10 @@ pub fn svg(recorded: Trace) -> Text {
   document.xml()
 }
 
-fn Picture.axis(self) -> List<Html> {
+fn Picture.axis(self, ticks: [Tick]) -> List<Html> {
   height = @recorded.timelines.size * row_pitch + 2
   var parts = List<Html>()
-  for tick in @scale.ticks() {
+  for tick in ticks {
     parts.push("""
       <rect x="{tick.column}" y="{rows_top - 12}" width="1" height="{height}" fill="#ccd1d9"/><text x="{tick.column}" y="{rows_top - 18}" font-size="11" text-anchor="middle" fill="#5b6474">{tick.label}</text>
 
@@ -90,7 +99,8 @@ fn Picture.row(self, row: Size, labels_left: Int) -> Html {
       """)
   }
 
-  for block in @scale.blocks(@recorded.timelines[row]) { parts.append(@block(row, block)) }
+  history = @recorded.timeline(row, @scale.whole)
+  for block in @scale.blocks(history) { parts.append(@block(history, block)) }
   parts.append(@warnings(row))
 
   """
@@ -106,9 +116,9 @@ fn Picture.row(self, row: Size, labels_left: Int) -> Html {
 data Share { state: Size?, time: Int, during: Interval }
 
 // A block's states, with unknown time first and then from the shallowest to the deepest.
-fn Picture.shares(self, row: Size, block: Interval) -> List<Share> {
+fn Picture.shares(self, history: Timeline, block: Interval) -> List<Share> {
   var slots = List<Share?>.filled(@recorded.chip.states.size + 1, none)
-  for span in @recorded.timelines[row].overlapping(block) {
+  for span in history.overlapping(block) {
     part = Interval { from: max(span.during.from, block.from), to: min(span.during.to, block.to) }
     edit slot = slots[if span.state is some(state) { state + 1 } else { 0 }]
     if edit slot is some(share) {
@@ -124,8 +134,8 @@ fn Picture.shares(self, row: Size, block: Interval) -> List<Share> {
 
 // Stacks a block's states with the shallowest on top, each as tall as its share of the time. An
 // average of their shades would pass for a state that the domain was never in.
-fn Picture.block(self, row: Size, block: Block) -> List<Html> {
-  shares = @shares(row, block.during)
+fn Picture.block(self, history: Timeline, block: Block) -> List<Html> {
+  shares = @shares(history, block.during)
   heights = layout.band_heights(shares.map(share => share.time))
   var bands = List<Html>(), top = 0
   for at, share in shares {
@@ -202,7 +212,7 @@ fn Picture.keys(self) -> List<Key> {
     keys.push(Key { fill: @fill(position), label: "{state.name} ({meaning})" })
   }
 
-  if @recorded.timelines.any(history => history.spans[0].state is none) {
+  if @recorded.timelines.any(history => history.span_at(@scale.whole.from).state is none) {
     keys.push(Key { fill: @fill(none), label: @state_name(none) })
   }
 

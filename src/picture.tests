@@ -1,11 +1,13 @@
 // These tests read the SVG back, and look at what's in it.
 import ./drawing { Area, Drawing, Group, Shape }
-import ./model { Draft }
+import ./model { Draft, Edge }
 import ./samples { read_trace }
+
+fn whole_svg(recorded: Trace) -> Text { svg(recorded, recorded.whole()) }
 
 fn rows_in(source: Str) -> List<Group> { drawing.read(source).rows }
 
-fn drawn(text: Str) -> List<Group> { rows_in(svg(read_trace(text))) }
+fn drawn(text: Str) -> List<Group> { rows_in(whole_svg(read_trace(text))) }
 
 const active = "#dcf0cf"
 const napping = "#4a9db0"
@@ -91,7 +93,7 @@ test "stacked states leave no gap, even if there are more of them than pixels" {
   }
 
   text.add("{count * count} soc s0\n100000000 end")
-  rects = rows_in(svg(read_trace(text, states + "[domains]\nsoc")))[0].rects()
+  rects = rows_in(whole_svg(read_trace(text, states + "[domains]\nsoc")))[0].rects()
   expect rects.size == count + 1
   var bottom = 0
   for rect in rects[..count] {
@@ -105,7 +107,7 @@ test "stacked states leave no gap, even if there are more of them than pixels" {
 
 test "names can't break the markup" {
   name = "</text><b>&\"é"
-  source = svg(read_trace("0 {name} {name}\n1 end", "[states]\n{name} 0\n[domains]\n{name}"))
+  source = whole_svg(read_trace("0 {name} {name}\n1 end", "[states]\n{name} 0\n[domains]\n{name}"))
   expect not source.contains("<b>")
   expect rows_in(source)[0].label().text == name
 }
@@ -126,10 +128,27 @@ test "a one-microsecond violation in an hour is marked on the parent and on the 
   expect rows[1].rects().size == 1 and rows[2].rects().size == 1
 }
 
+test "a window fills the strips, and a sliver of a long span at its edge is stacked" {
+  recorded = read_trace("0 soc off\n0 gpu on\n500001 soc on\n550000 soc nap\n1000000 end")
+  rects = rows_in(svg(recorded, Interval { from: 500_000, to: 600_000 }))[0].rects()
+  expect rects
+      .filter(rect => rect.text != "")
+      .map(rect => "{rect.x}+{rect.width} {rect.text}")
+      .join("\n")
+    == """
+      0+1 on for 99 µs in 500001..500100 µs
+      0+1 off for 1 µs in 500000..500001 µs
+      1+499 on for 49900 µs in 500100..550000 µs
+      500+500 nap for 50000 µs in 550000..600000 µs
+      0+2 1 violation in 500000..500001 µs: soc asleep, gpu active
+      500+500 1 violation in 550000..600000 µs: soc asleep, gpu active
+      """
+}
+
 test "only a thin mark gets a pointer" {
-  expect svg(read_trace("0 gpu on\n500 soc off\n501 soc on\n1000 end"))
+  expect whole_svg(read_trace("0 gpu on\n500 soc off\n501 soc on\n1000 end"))
     .contains(`<polygon points="501,28 507,38 495,38"`)
-  expect not svg(read_trace("0 gpu on\n500 soc off\n1000 end")).contains("<polygon")
+  expect not whole_svg(read_trace("0 gpu on\n500 soc off\n1000 end")).contains("<polygon")
 }
 
 table Sample | shade: Str {
@@ -175,12 +194,18 @@ fn sample_of(draft: Draft) -> model.Sample {
   draft.sample(delays: [0, 1, 3, 40, 900, 2500, 70_000, 31_000_000])
 }
 
+// A test that calls this runs with the whole trace, and again with a window of it.
+fn each_view(draft: Draft, window: [Edge; 2]) -> model.Sample {
+  if each(false, true) { sample_of(draft).zoomed(window) } else { sample_of(draft) }
+}
+
 fn drawing_of(sample: model.Sample) -> Drawing {
-  drawing.read(svg(read_trace(sample.trace_file(), sample.chip_file())))
+  recorded = read_trace(sample.trace_file(), sample.chip_file())
+  drawing.read(svg(recorded, Interval { from: sample.from, to: sample.to }))
 }
 
 fn place(sample: model.Sample, time: Int) -> Int {
-  (time - sample.start) * 1000 / (sample.end - sample.start)
+  (time - sample.from) * 1000 / (sample.to - sample.from)
 }
 
 fn expect_everything_in_view(shown: Drawing) {
@@ -206,15 +231,15 @@ fn expect_everything_in_view(shown: Drawing) {
   }
 }
 
-test "nothing is cut off, and nothing covers a label" (draft: Draft) {
-  expect_everything_in_view(drawing_of(sample_of(draft)))
+test "nothing is cut off, and nothing covers a label" (draft: Draft, window: [Edge; 2]) {
+  expect_everything_in_view(drawing_of(each_view(draft, window)))
 }
 
 test "long names and the longest trace fit too" {
   (domain, state) = each(("d".repeat(300), "on"), ("soc", "s".repeat(300)))
   expect_everything_in_view(
     drawing.read(
-      svg(
+      whole_svg(
         read_trace(
           "0 {domain} {state}\n{Int.max_value()} end",
           "[states]\n{state} 0\noff 1\n[domains]\n{domain}",
@@ -288,6 +313,55 @@ test "each label on the axis is over a line, at the time that it names" (draft: 
   }
 }
 
+// `from` and `to` are times since the trace's start.
+fn expect_window_axis(shown: Drawing, from: Int, to: Int) {
+  labels = shown.page.all("text")[2..]
+  rules = shown.page.rects().filter(rect => rect.width == 1)
+  expect 2 <= labels.size <= 11 and rules.size == labels.size
+
+  // There's a tick at every multiple of a round step.
+  named = labels.map(label => microseconds(label.text))
+  step = named[1] - named[0]
+  expect "{step}".trim_chars("0") is "1" | "2" | "5"
+  expect named[0] % step == 0 and 0 <= named[0] - from < step
+  expect 0 <= to - named[named.size - 1] < step
+  for at, label in labels {
+    expect named[at] == named[0] + at * step
+    expect rules[at].x == Int(i128(named[at] - from) * 1000 / i128(to - from))
+    expect label.x + label.width / 2 == rules[at].x
+  }
+
+  expect_everything_in_view(shown)
+}
+
+test "a window's axis counts from the trace's start" (draft: Draft, window: [Edge; 2]) {
+  sample = sample_of(draft).zoomed(window)
+  expect_window_axis(drawing_of(sample), sample.from - sample.start, sample.to - sample.start)
+}
+
+test "an axis has two exact labels or more that fit, however short the window and however late" {
+  // A name of one letter leaves the least room on the left.
+  last = Int.max_value() - 7
+  recorded = read_trace("7 x on\n{7 + last} end", "[states]\non 0\n[domains]\nx")
+  for power in 0..18 {
+    for digits in [1, 2, 3, 7, 10, 11, 21, 22, 54, 55] {
+      length = digits * 10.pow(power)
+      for from in [
+        0,
+        1,
+        28_800_000_000,
+        28_800_000_003,
+        10.pow(18),
+        last - 800 - length,
+        last - length,
+      ] {
+        shown = drawing.read(svg(recorded, Interval { from: 7 + from, to: 7 + from + length }))
+        expect_window_axis(shown, from, from + length)
+      }
+    }
+  }
+}
+
 // Each key's label and fill, in reading order.
 fn legend_of(shown: Drawing) -> List<(Text, Text)> {
   var keys = List<(Text, Text)>(), before = (-1, -1)
@@ -305,7 +379,7 @@ fn legend_of(shown: Drawing) -> List<(Text, Text)> {
 }
 
 test "the legend has each state's shade, and the marks that are used" {
-  expect legend_of(drawing.read(svg(read_trace("0 soc off\n0 cpu on\n9 end"))))
+  expect legend_of(drawing.read(whole_svg(read_trace("0 soc off\n0 cpu on\n9 end"))))
       .map(((label, fill)) => "{label} {fill}")
       .join("\n")
     == """
@@ -325,8 +399,9 @@ fn channels(fill: Str) -> List<Int> {
 
 test "the legend goes from the shallowest state to the deepest, and from light to dark" (
   draft: Draft,
+  window: [Edge; 2],
 ) {
-  sample = sample_of(draft)
+  sample = each_view(draft, window)
   keys = legend_of(drawing_of(sample))
   states = sample.shallowest_first().map(state => copy sample.states[state])
   var labels = states.map(state => {
@@ -347,7 +422,7 @@ test "the legend goes from the shallowest state to the deepest, and from light t
 }
 
 test "the patterns that the strips use are defined, and the stripes let a shade show through" {
-  patterns = drawing.read(svg(read_trace("0 soc off\n0 cpu on\n9 end"))).patterns
+  patterns = drawing.read(whole_svg(read_trace("0 soc off\n0 cpu on\n9 end"))).patterns
   expect patterns["unknown"].shapes.map(shape => copy shape.fill) == ["#ffffff", "#b4b9c2"]
   expect patterns["stripes"].shapes
     == [Shape { element: "rect", x: 0, y: 0, width: 4, height: 8, fill: "#f03214" }]
@@ -391,19 +466,20 @@ fn model_bands(
 
 test "a strip shows every microsecond in its place, in the legend's shade for its state" (
   draft: Draft,
+  window: [Edge; 2],
 ) {
-  sample = sample_of(draft)
+  sample = each_view(draft, window)
   shown = drawing_of(sample)
   keys = legend_of(shown)
   for row, group in shown.rows {
     bands = group.rects().filter(rect => not is_warning(rect))
-    var left = 0, now = sample.start
+    var left = 0, now = sample.from
     for stack in bands.chunks_by(band => band.x) {
       edges = stack.flat_map(band => [times_of(band).0, times_of(band).1]).sorted()
       (from, to) = (edges[0], edges[edges.size - 1])
       right = left + stack[0].width
       expect from == now and right > left and right == place(sample, to)
-      expect (to - from) * 1000 >= sample.end - sample.start
+      expect (to - from) * 1000 >= sample.to - sample.from
 
       // States are only stacked if their spans are too brief to draw side by side.
       expect stack.size == 1 or right - left <= if right == 1000 { 3 } else { 2 }
@@ -426,7 +502,7 @@ test "a strip shows every microsecond in its place, in the legend's shade for it
       (left, now) = (right, to)
     }
 
-    expect left == 1000 and now == sample.end
+    expect left == 1000 and now == sample.to
   }
 }
 
@@ -468,7 +544,7 @@ data Warning { left: Int, width: Int, tip: Text }
 // Colors each violation's columns, at least two of them, and makes a warning of each colored run.
 fn model_warnings(sample: model.Sample, child: Int) -> List<Warning> {
   parent = sample.domains[child].parent else return []
-  found = sample.violations(child)
+  found = sample.violations_inside(child)
   var is_colored = List.filled(1002, false)
   for (from, to) in found {
     is_colored[place(sample, from)..max(place(sample, to), place(sample, from) + 2)].fill(true)
@@ -511,8 +587,9 @@ fn Warning.pointer(self) -> Shape {
 
 test "every violation is marked on top of the shades, however brief, and nothing else is" (
   draft: Draft,
+  window: [Edge; 2],
 ) {
-  sample = sample_of(draft)
+  sample = each_view(draft, window)
   for row, group in drawing_of(sample).rows {
     var expected =
       model_warnings(sample, row).map(warning => warning.rect(-6, 6, "#f48f8a", warning.tip))
@@ -539,5 +616,5 @@ test "a small picture is just as it was when it was looked at" {
     "0 soc off\n200 cpu on\n500 soc on\n700 soc off\n701 cpu off\n1200 end",
     "[states]\non 0\noff 1\n[domains]\nsoc\n  cpu",
   )
-  expect svg(recorded) == golden.utf8()
+  expect whole_svg(recorded) == golden.utf8()
 }
