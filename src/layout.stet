@@ -267,6 +267,22 @@ pub fn Scale.marks(self, violations: [Interval]) -> List<Mark> {
   marks
 }
 
+// The columns that pick out a window, on a bar that stands for the whole trace.
+pub fn Scale.highlight(self, window: Interval) -> Block {
+  require @whole.contains(window)
+
+  // It's on the bar, and wide enough to see.
+  claim 0 <= result.left and result.left + 2 <= result.right <= 1000
+
+  // It has the window's own columns, and no others but those that widen it to two.
+  claim result.left <= place_of(self, window.from) and place_of(self, window.to) <= result.right
+  claim result.right - result.left
+    == max(place_of(self, window.to) - place_of(self, window.from), 2)
+
+  left = min(@column(window.from), strip_width - legible_width)
+  Block { left, right: max(@column(window.to), left + legible_width), during: window }
+}
+
 // A labeled place on the time axis. The label is the time since the trace's start.
 pub data Tick { column: Int, label: Text }
 

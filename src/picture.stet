@@ -48,7 +48,10 @@ pub fn svg(recorded: Trace, window: Interval) -> Text {
   legend = picture.legend()
   legend_top = row_top(domains.size) + 8
   ticks = scale.ticks(recorded.whole())
-  var left = labels_left - margin, right = max(strip_width + 2 * margin, legend.width) + margin
+  subtitle = picture.subtitle()
+  var left = labels_left - margin
+  var right =
+    max(max(strip_width + 2 * margin, legend.width), labels_left + text_width(subtitle)) + margin
   for tick in ticks {
     reach = layout.room_for(tick.label) / 2
     (left, right) = (min(left, tick.column - reach), max(right, tick.column + reach))
@@ -62,13 +65,35 @@ pub fn svg(recorded: Trace, window: Interval) -> Text {
     <pattern id="stripes" width="8" height="8" patternUnits="userSpaceOnUse" patternTransform="rotate(45)"><rect width="4" height="8" fill="{palette.warning.css()}" shape-rendering="auto"/></pattern>
     <rect x="{left}" width="{width}" height="{height}" fill="#ffffff"/>
     <text x="{labels_left}" y="34" font-size="18" font-weight="bold">Power domain residency</text>
-    <text x="{labels_left}" y="54" fill="#5b6474">{recorded.duration().with_commas()} µs in all. The axis counts from timestamp {recorded.start}.</text>
-    {picture.axis(ticks)}{rows}<g transform="translate(0 {legend_top})">
+    <text x="{labels_left}" y="54" fill="#5b6474">{subtitle}</text>
+    {picture.overview()}{picture.axis(ticks)}{rows}<g transform="translate(0 {legend_top})">
     {legend.parts}</g>
     </svg>
 
     """
   document.xml()
+}
+
+fn Picture.subtitle(self) -> Text {
+  (window, start, end) = (@scale.whole, @recorded.start, @recorded.end)
+  length = "{window.length().with_commas()} µs"
+  if window == @recorded.whole() {
+    return "{length} in all. The axis counts from timestamp {start}."
+  }
+
+  "{length}, from {window.from} to {window.to}, in a trace from {start} to {end}. "
+    + "The axis counts from the trace's start."
+}
+
+// A thin bar for the whole trace, with a smaller window's part picked out.
+fn Picture.overview(self) -> List<Html> {
+  if @scale.whole == @recorded.whole() { return [] }
+  part = Scale { whole: @recorded.whole() }.highlight(@scale.whole)
+  bar: Html = """
+    <rect x="0" y="63" width="{strip_width}" height="4" fill="#ccd1d9"/><rect x="{part.left}" y="62" width="{part.right - part.left}" height="6" fill="#1d2433"/>
+
+    """
+  [bar]
 }
 
 fn Picture.axis(self, ticks: [Tick]) -> List<Html> {

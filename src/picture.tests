@@ -339,6 +339,41 @@ test "a window's axis counts from the trace's start" (draft: Draft, window: [Edg
   expect_window_axis(drawing_of(sample), sample.from - sample.start, sample.to - sample.start)
 }
 
+// The bar that stands for the whole trace, and the window's part of it.
+fn overview_of(shown: Drawing) -> (Shape, Shape) {
+  [_, bar, part] = shown.page.rects().filter(rect => rect.width > 1) else panic("there's no bar")
+  (bar, part)
+}
+
+test "the subtitle and a bar above the axis say where a window is" (
+  draft: Draft,
+  window: [Edge; 2],
+) {
+  sample = sample_of(draft).zoomed(window)
+  if sample.is_whole() { return }
+  shown = drawing_of(sample)
+  texts = shown.page.all("text")
+  expect texts[1].text
+    == "{(sample.to - sample.from).with_commas()} µs, from {sample.from} to "
+      + "{sample.to}, in a trace from {sample.start} to {sample.end}. "
+      + "The axis counts from the trace's start."
+
+  (bar, part) = overview_of(shown)
+  expect bar.x == 0 and bar.width == 1000 and bar.fill != part.fill
+  expect [bar, part].all(rect => texts[1].y < rect.y and rect.y + rect.height < texts[2].y)
+
+  left = (sample.from - sample.start) * 1000 / (sample.end - sample.start)
+  right = (sample.to - sample.start) * 1000 / (sample.end - sample.start)
+  expect part.x == min(left, 998) and part.width == max(right - left, 2)
+}
+
+test "a microsecond's part of the bar is two pixels wide, and on the bar at either end" {
+  (from, x) = each((0, 0), (1_800_000_000, 500), (3_599_999_999, 998))
+  source = svg(read_trace("0 soc on\n3600000000 end"), Interval { from, to: from + 1 })
+  (_, part) = overview_of(drawing.read(source))
+  expect part.x == x and part.width == 2
+}
+
 test "an axis has two exact labels or more that fit, however short the window and however late" {
   // A name of one letter leaves the least room on the left.
   last = Int.max_value() - 7

@@ -37,8 +37,6 @@ pub spec fn agrees_with(history: Timeline, entries: [Entry], row: Int) -> Bool {
   }
 }
 
-pub fn Trace.duration(self) -> Int { @end - @start }
-
 pub fn Trace.whole(self) -> Interval { Interval { from: @start, to: @end } }
 
 // A domain's history in a window. The whole of it is shared, since it may have millions of spans.

@@ -9,7 +9,7 @@ fn Trace.in_all(self, row: Size) -> Residency { @residency(row, @whole()) }
 
 test "a state lasts until the domain's next change, or the end" {
   recorded = read_trace("100 soc on\n110 cpu nap # late\n\n130 soc off\n200 end\n# done")
-  expect recorded.duration() == 100
+  expect recorded.whole().length() == 100
   expect recorded.in_all(0) == Residency { by_state: [30, 0, 0, 70], unknown: 0 }
   expect recorded.in_all(1) == Residency { by_state: [0, 0, 90, 0], unknown: 10 }
   expect recorded.in_all(3) == Residency { by_state: [0, 0, 0, 0], unknown: 100 }
