@@ -7,7 +7,7 @@ import ./lines { Mistake }
 import ./picture
 import ./report
 import ./timeline { Interval }
-import ./times { Instant }
+import ./times { Instant, Length }
 import ./trace { Trace }
 import ./zoom
 
@@ -18,10 +18,22 @@ data Options {
   out: cli.File,    // where to save the picture
   from: Instant?,   // where the window starts: a timestamp, or a time since the start like +24.5s
   to: Instant?,     // where the window ends, which it doesn't include
+  around: Text?,    // choose the window around this domain's first violation against its parent
+  nth: zoom.Nth?,   // take its Nth violation instead
+  margin: Length?,  // the time on each side, like 1.5ms, instead of the violation's own length
 }
+  where around is none or (from is none and to is none), "--around can't go with --from or --to",
+    around is not none or (nth is none and margin is none), "--nth and --margin need --around"
 
 Options is cli.Cli {
-  chip as "CHIP", trace as "TRACE", out as "-o --out SVG", from as "--from TIME", to as "--to TIME"
+  chip as "CHIP",
+  trace as "TRACE",
+  out as "-o --out SVG",
+  from as "--from TIME",
+  to as "--to TIME",
+  around as "--around CHILD",
+  nth as "--nth N",
+  margin as "--margin LENGTH"
 }
 
 data Failure { exit_code: u8, message: Text }
@@ -55,7 +67,12 @@ fn refuse_to_overwrite(input: Path, out: Path) {
 }
 
 fn choose_window(options: Options, recorded: Trace) -> Interval {
-  zoom.between(recorded, options.from, options.to) catch e {
+  {
+    match options.around {
+      some(child) => zoom.around(recorded, child, options.nth else 1, options.margin)
+      none => zoom.between(recorded, options.from, options.to)
+    }
+  } catch e {
     fail Failure { exit_code: 2, message: e.message }
   }
 }

@@ -423,7 +423,13 @@ test "a window that's the whole trace changes nothing" with scenarios {
   with_radio(radio_trace, () => {
     plain = (residency(), read_file("out.svg"))
     write_file("out.svg", "old")
-    options = each("--from 5000", "--to 9000", "--from +0s --to +4ms")
+    options = each(
+      "--from 5000",
+      "--to 9000",
+      "--from +0s --to +4ms",
+      "--around phy --margin 1s",
+      "--around cpu --margin 99999999999999999999s",
+    )
     expect (zoomed(options), read_file("out.svg")) == plain
   })
 }
@@ -458,8 +464,92 @@ test "a malformed time is refused, and its option is named" with scenarios {
 
 test "a mistake after the window is still refused" with scenarios {
   with_radio(radio_trace.replace("7010 phy off", "7010 phy of"), () => {
-    expect zoomed("--to 5200") == refused(1, "trace:12: the chip has no state 'of'")
+    options = each("--to 5200", "--around phy", "--around npu")
+    expect zoomed(options) == refused(1, "trace:12: the chip has no state 'of'")
     expect read_file("out.svg") == "old"
+  })
+}
+
+test "--around widens a violation by its own length" with scenarios {
+  stdout = """
+    Residency in microseconds, from 5340 to 5580, in a trace from 5000 to 9000
+
+    domain   run  ret  off  (total)
+    soc      240    0    0      240
+      cpu    240    0    0      240
+      radio    0    0  240      240
+        phy  140    0  100      240
+
+    Violations, where a parent slept while its child was active
+
+    parent  child  count  total        first     longest
+    radio   phy        2    140  <5340..5400  5420..5500
+
+    Violations outside this window: 2
+
+    """
+  with_radio(radio_trace, () => {
+    expect zoomed("--around phy --nth 2") == CommandResult { stdout }
+  })
+}
+
+test "a margin stops at the trace's start" with scenarios {
+  stdout = """
+    Residency in microseconds, from 5000 to 5550, in a trace from 5000 to 9000
+
+    domain   run  ret  off  (total)
+    soc      550    0    0      550
+      cpu    550    0    0      550
+      radio  100    0  450      550
+        phy  480    0   70      550
+
+    Violations, where a parent slept while its child was active
+
+    parent  child  count  total       first     longest
+    radio   phy        2    380  5100..5400  5100..5400
+
+    Violations outside this window: 2
+
+    """
+  with_radio(radio_trace, () => {
+    expect zoomed("--around phy --margin 0.15ms") == CommandResult { stdout }
+  })
+}
+
+test "a violation can be widened at the largest timestamps" with scenarios {
+  last = Int.max_value()
+  with_radio("0 cpu run\n{last - 5} soc off\n{last} end", () => {
+    expect zoomed("--around cpu").stdout.lines()[0]
+      == "Residency in microseconds, from {last - 10} to {last}, in a trace from 0 to {last}"
+  })
+}
+
+test "--around is refused if there's no such violation" with scenarios {
+  (options, message) = each(
+    ("--around npu", "the chip has no domain 'npu'"),
+    ("--around soc", "'soc' has no parent, so it has no violations"),
+    ("--around radio", "'radio' has only 0 violations"),
+    ("--around cpu --nth 2", "'cpu' has only 1 violation"),
+    ("--around phy --nth 4", "'phy' has only 3 violations"),
+  )
+  with_radio(radio_trace, () => {
+    expect zoomed(options) == refused(2, message) and read_file("out.svg") == "old"
+  })
+}
+
+test "options that don't go together, or have a bad value, are refused" with scenarios {
+  (options, complaint) = each(
+    ("--around phy --from 5000", "--around can't go with --from or --to"),
+    ("--around phy --to 9000", "--around can't go with --from or --to"),
+    ("--nth 1", "--nth and --margin need --around"),
+    ("--from 5100 --margin 0us", "--nth and --margin need --around"),
+    ("--around phy --nth {each("0", "-1", "1.0", "x")}", "--nth "),
+    ("--around phy --margin {each("5", "+5us", "-5us", "0.5us")}", "--margin must be a length"),
+  )
+  with_radio(radio_trace, () => {
+    outcome = zoomed(options)
+    expect outcome.exit_code == 2 and outcome.stdout == "" and read_file("out.svg") == "old"
+    expect outcome.stderr.contains(complaint)
   })
 }
 
@@ -629,6 +719,30 @@ test "a window's report matches the slow model too" (draft: Draft, edges: [Edge;
     outcome = residency("chip trace --from {sample.from} --to +{sample.to - sample.start}us")
     expect outcome.exit_code == 0
     expect outcome.stdout.lines().map(line => without_padding(line)) == model_report(sample)
+  })
+}
+
+test "--around gives the report and the picture of the model's window" (
+  draft: Draft,
+  position: u8,
+  margin: u8?,
+) with scenarios {
+  sample = draft.sample(delays: [0, 1, 2, 3])
+  widening = if margin is some(length) { " --margin {length}us" } else { "" }
+  with_tool(() => {
+    write_file("chip", sample.chip_file())
+    write_file("trace", sample.trace_file())
+    for row, child in sample.domains {
+      found = model_violations(sample, row)
+      if found.is_empty() { continue }
+      at = Int(position) % found.size
+      (start, end) = found[at]
+      reach = if margin is some(length) { Int(length) } else { end - start }
+      (from, to) = (max(start - reach, sample.start), min(end + reach, sample.end))
+      around = (zoomed("--around {child.name} --nth {at + 1}{widening}"), read_file("out.svg"))
+      expect around.0.exit_code == 0
+      expect around == (zoomed("--from {from} --to {to}"), read_file("out.svg"))
+    }
   })
 }
 

@@ -1,7 +1,8 @@
 // Chooses the window of a trace that's reported and drawn.
 import ./timeline { Interval }
-import ./times { Instant }
+import ./times { Instant, Length }
 import ./trace { Trace }
+import ./violations
 
 // The trace has no such window as the command line asks for.
 pub data NoWindow { message: Text }
@@ -46,4 +47,50 @@ pub fn between(recorded: Trace, from: Instant?, to: Instant?) -> Interval {
   }
 
   Interval { from: start, to: end }
+}
+
+// A position that counts from one.
+pub type Nth = Int where it >= 1
+
+fn nth_violation(recorded: Trace, child: Str, nth: Nth) -> Interval {
+  domains = recorded.chip.domains
+  row = domains.find_where(domain => domain.name == child)
+    else fail NoWindow { message: "the chip has no domain '{child}'" }
+  if domains[row].parent is none {
+    fail NoWindow { message: "'{child}' has no parent, so it has no violations" }
+  }
+
+  found = violations.of_child(recorded, row, recorded.whole()).violations
+  if nth > found.size {
+    noun = if found.size == 1 { "violation" } else { "violations" }
+    fail NoWindow { message: "'{child}' has only {found.size} {noun}" }
+  }
+
+  found[nth - 1]
+}
+
+fn widened(violation: Interval, margin: Length?, whole: Interval) -> Interval {
+  spec wanted = if margin is some(length) {
+    Int(length.microseconds)
+  } else {
+    violation.to - violation.from
+  }
+
+  require whole.contains(violation)
+  claim result.from == max(violation.from - wanted, whole.from)
+  claim result.to == min(violation.to + wanted, whole.to)
+
+  // No margin loses any of the violation, or leaves the trace.
+  claim result.contains(violation) and whole.contains(result)
+
+  reach = if margin is some(length) { i128(length.microseconds) } else { i128(violation.length()) }
+  Interval {
+    from: Int(max(i128(violation.from) - reach, i128(whole.from))),
+    to: Int(min(i128(violation.to) + reach, i128(whole.to))),
+  }
+}
+
+// One of a domain's violations against its parent, with `margin` or its own length on each side.
+pub fn around(recorded: Trace, child: Str, nth: Nth, margin: Length?) -> Interval {
+  widened(nth_violation(recorded, child, nth), margin, recorded.whole())
 }
