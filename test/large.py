@@ -1,5 +1,6 @@
 #!/usr/bin/env python3
-"""Runs a trace of a million changes, and checks the report and the picture against a replay."""
+"""Runs a trace of a million changes, and checks the report and the picture against a replay.
+Then it does so for two windows that make up the trace."""
 import os
 import random
 import subprocess
@@ -60,17 +61,54 @@ assert sum(endings, []) == [
     if parent and STATES[current[domain]] == 0 and STATES[current[parent]] > 0
 ]
 
+
+
+def read_picture():
+    """Returns each row's time in each state, and its number of violations, from the tooltips."""
+    assert os.path.getsize("out.svg") < 2_000_000
+    drawn, marked = {}, {}
+    for row in ElementTree.parse("out.svg").iterfind("{*}g[@class='row']"):
+        name = row.findtext("{*}text")
+        times = drawn[name] = dict.fromkeys(STATES, 0)
+        for tip in row.iterfind("{*}rect/{*}title"):
+            state, _, amount, *_ = tip.text.split()
+            if state in STATES:
+                times[state] += int(amount)
+        bars = row.iterfind("{*}rect[@y='-6']/{*}title")
+        marked[name] = sum(int(tip.text.split()[0].replace(",", "")) for tip in bars)
+    return drawn, marked
+
+
 # The picture is well-formed and stays small, and its tooltips account for every microsecond
 # and every violation.
-assert os.path.getsize("out.svg") < 2_000_000
-drawn, marked = {}, {}
-for row in ElementTree.parse("out.svg").iterfind("{*}g[@class='row']"):
-    times = drawn[row.findtext("{*}text")] = dict.fromkeys(STATES, 0)
-    for tip in row.iterfind("{*}rect/{*}title"):
-        state, _, amount, *_ = tip.text.split()
-        if state in STATES:
-            times[state] += int(amount)
-    bars = row.iterfind("{*}rect[@y='-6']/{*}title")
-    marked[row.findtext("{*}text")] = sum(int(tip.text.split()[0].replace(",", "")) for tip in bars)
-assert drawn == residency
-assert marked == {domain: len(found) for domain, found in runs.items()}
+assert read_picture() == (residency, {domain: len(found) for domain, found in runs.items()})
+
+# Two windows that meet inside a violation add up to the whole.
+cut = next(start + 1 for start, end in runs["core"][10_000:] if end - start > 1)
+added = {domain: dict.fromkeys(STATES, 0) for domain in PARENTS}
+for option, left, right in ("--to", START, cut), ("--from", cut, time):
+    report = subprocess.check_output([*command, option, str(cut)], text=True)
+    _, table, _, violations, *_, outside = [
+        [line.split() for line in part.splitlines()] for part in report.split("\n\n")
+    ]
+    inside = {
+        domain: [min(b, right) - max(a, left) for a, b in found if a < right and left < b]
+        for domain, found in runs.items()
+    }
+    assert [line[1:4] for line in violations[1:]] == [
+        [domain, str(len(parts)), str(sum(parts))] for domain, parts in inside.items() if parts
+    ]
+    left_out = sum(len(runs[domain]) - len(inside[domain]) for domain in PARENTS)
+    assert outside == [f"Violations outside this window: {left_out}".split()]
+
+    reported = {domain: dict(zip(STATES, map(int, times))) for domain, *times in table[1:]}
+    assert read_picture() == (reported, {domain: len(parts) for domain, parts in inside.items()})
+    for domain, times in reported.items():
+        for state, amount in times.items():
+            added[domain][state] += amount
+assert added == residency
+
+# The last violation can be found among all the others.
+options = ["--around", "core", "--nth", str(len(runs["core"])), "--margin", "0us"]
+report = subprocess.check_output(command + options, text=True)
+assert report.startswith("Residency in microseconds, from {} to {}, in".format(*runs["core"][-1]))
