@@ -65,6 +65,13 @@ fn findings(recorded: Trace, window: Interval) -> Text {
     invariant (violated.size == 1 and unchecked.size == 1 and endings.is_empty())
       == every child in 0..row { is_clear(recorded, child, window) }
 
+    invariant left_out >= 0
+    invariant if violated.size == 1 and left_out == 0 {
+      every child in 0..row {
+        every time: Int { not is_violated_at(recorded, child, time) }
+      }
+    }
+
     parent = domain.parent else continue
     pair: List<Text> = [domains[parent].name, domain.name]
     found = violations.of_child(recorded, row, window)

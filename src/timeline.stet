@@ -92,7 +92,16 @@ pub fn Timeline.within(self, window: Interval) -> Timeline {
   }
 
   var part = Timeline(window.from)
-  for span in @spans {
+  for at, span in @spans {
+    invariant part.start == window.from
+    invariant part.end == max(window.from, min(boundary(@start, @spans, at), window.to))
+    invariant every time: Int {
+      every state: Size? {
+        is_in_state(part.spans, state, time)
+          == (window.from <= time < part.end and is_in_state(@spans, state, time))
+      }
+    }
+
     until = min(span.during.to, window.to)
     if until > part.end { part.extend(until, span.state) }
   }

@@ -77,6 +77,32 @@ pub fn Trace.residency(self, row: Size, window: Interval) -> Residency {
   timeline.residency(history.spans, @chip.states.size)
 }
 
+// Whether `earlier` ends where `later` begins, and the two make up `joined`.
+pub spec fn make_up(earlier: Interval, later: Interval, joined: Interval) -> Bool {
+  joined.from == earlier.from and earlier.to == later.from and later.to == joined.to
+}
+
+// The residencies of two adjoining windows add up to those of the two joined.
+pub proof fn residencies_add_up(
+  recorded: Trace,
+  row: Size,
+  earlier: Interval,
+  later: Interval,
+  joined: Interval,
+) {
+  require row < recorded.timelines.size, recorded.whole().contains(joined)
+  require make_up(earlier, later, joined)
+  claim if recorded.residency(row, earlier) returns first
+      and recorded.residency(row, later) returns second
+      and recorded.residency(row, joined) returns both {
+    first.unknown + second.unknown == both.unknown and every state in 0..recorded.chip.states.size {
+      first.by_state[state] + second.by_state[state] == both.by_state[state]
+    }
+  }
+
+  range_list_join(joined.from, earlier.to, joined.to)
+}
+
 // Adding up the first `count` spans is the same as looking at each microsecond that they cover.
 proof fn spans_count_moments(
   history: Timeline,

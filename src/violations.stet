@@ -3,7 +3,7 @@
 import ./chip { State }
 import ./entries { state_at }
 import ./timeline { Interval, Span, Timeline, covers, is_in_state }
-import ./trace { Trace }
+import ./trace { Trace, agrees_with, make_up }
 
 // A span's depth, or -1 if its state isn't known.
 spec fn depth_of(span: Span, states: [State]) -> Int {
@@ -57,6 +57,15 @@ spec fn is_unchecked_at(recorded: Trace, child: Int, time: Int) -> Bool {
 // How many of a pair's microseconds from `from` up to `to` are unchecked.
 spec fn unchecked_time(recorded: Trace, child: Int, from: Int, to: Int) -> Int {
   range_list(from, to).count(time => is_unchecked_at(recorded, child, time))
+}
+
+// And how many are violations.
+spec fn violated_time(recorded: Trace, child: Int, from: Int, to: Int) -> Int {
+  range_list(from, to).count(time => is_violated_at(recorded, child, time))
+}
+
+spec fn total(intervals: [Interval]) -> Int {
+  intervals.sum(interval => interval.to - interval.from)
 }
 
 // Whether a child is active under its sleeping parent once all the lines have taken effect.
@@ -116,6 +125,7 @@ pub fn of_child(recorded: Trace, row: Size, window: Interval) -> Findings {
       == (covers(window, time) and is_violated_at(recorded, row, time))
   }
 
+  claim total(result.violations) == violated_time(recorded, row, window.from, window.to)
   claim result.unchecked == unchecked_time(recorded, row, window.from, window.to)
   claim result.ends_in_violation == (window.to == recorded.end and ends_in_violation(recorded, row))
   claim is_clear(recorded, row, window)
@@ -130,6 +140,8 @@ pub fn of_child(recorded: Trace, row: Size, window: Interval) -> Findings {
   parent = recorded.timeline(parent_row, window)
   child = recorded.timeline(row, window)
   states = recorded.chip.states
+  proof same_depths(child, recorded.timelines[row], recorded, row)
+  proof same_depths(parent, recorded.timelines[parent_row], recorded, parent_row)
   var found = List<Interval>(), unchecked = 0, now = parent.start, in_parent = 0, in_child = 0
   while now < parent.end {
     invariant if now < parent.end {
@@ -146,6 +158,7 @@ pub fn of_child(recorded: Trace, row: Size, window: Interval) -> Findings {
 
     invariant parent.start <= now <= parent.end
       and unchecked == unchecked_time(recorded, row, window.from, now)
+    invariant total(found) == violated_time(recorded, row, window.from, now)
     invariant (unchecked > 0)
       == any time in window.from..now { is_unchecked_at(recorded, row, time) }
 
@@ -185,6 +198,44 @@ pub fn of_child(recorded: Trace, row: Size, window: Interval) -> Findings {
   }
 }
 
+// A part of a domain's timeline has it active, or asleep, just when the whole does.
+proof fn same_depths(part: Timeline, whole: Timeline, recorded: Trace, row: Int) {
+  spec states = recorded.chip.states
+
+  require agrees_with(part, recorded.entries, row), agrees_with(whole, recorded.entries, row)
+  require whole.start <= part.start and part.end <= whole.end
+
+  claim every time in part.start..part.end {
+    is_active_at(part, states, time) == is_active_at(whole, states, time)
+      and is_asleep_at(part, states, time) == is_asleep_at(whole, states, time)
+  }
+
+  prove every time in part.start..part.end {
+    is_in_state(part.spans, state_at(recorded.entries, row, time), time)
+      and is_in_state(whole.spans, state_at(recorded.entries, row, time), time)
+  }
+}
+
+// The violating and the unchecked time of two adjoining windows add up to those of the two joined.
+pub proof fn findings_add_up(
+  recorded: Trace,
+  row: Size,
+  earlier: Interval,
+  later: Interval,
+  joined: Interval,
+) {
+  require row < recorded.timelines.size, recorded.whole().contains(joined)
+  require make_up(earlier, later, joined)
+  claim if of_child(recorded, row, earlier) returns first
+      and of_child(recorded, row, later) returns second
+      and of_child(recorded, row, joined) returns both {
+    first.unchecked + second.unchecked == both.unchecked
+      and total(first.violations) + total(second.violations) == total(both.violations)
+  }
+
+  range_list_join(joined.from, earlier.to, joined.to)
+}
+
 // What a window leaves out of a pair's violations.
 pub data Outside {
   count: Int = 0,                // of those that have no time in the window
@@ -206,6 +257,22 @@ pub fn outside(recorded: Trace, row: Size, window: Interval) -> Outside {
 
   if window == recorded.whole() { return Outside {} }
   found = of_child(recorded, row, recorded.whole()).violations
+  prove every during in found {
+    includes(found, max(during.from, window.from)) or during.to <= window.from
+  }
+
+  prove every during in found {
+    includes(found, during.from) and is_violated_at(recorded, row, during.from)
+  }
+
+  prove every time: Int {
+    if is_violated_at(recorded, row, time) { includes(found, time) and found.size > 0 }
+  }
+
+  prove if every time in window.from..window.to { not is_violated_at(recorded, row, time) } {
+    every during in found { during.to <= window.from or window.to <= during.from }
+  }
+
   Outside {
     count: found.count(during => during.to <= window.from or window.to <= during.from),
     is_just_before: found.any(during => during.from < window.from <= during.to),
@@ -225,6 +292,7 @@ fn judge(parent: Size?, child: Size?, states: [State]) -> Verdict {
 // another.
 fn add(edit found: List<Interval>, interval: Interval) {
   proved require are_separate(found) and every earlier in found { earlier.to <= interval.from }
+  claim total(found) == total(old found) + interval.to - interval.from
   claim are_separate(found) and every each_one in found { each_one.to <= interval.to }
   claim every time: Int {
     includes(found, time) == (includes(old found, time) or covers(interval, time))

@@ -2,7 +2,7 @@
 import ./timeline { Interval }
 import ./times { Instant, Length }
 import ./trace { Trace }
-import ./violations
+import ./violations { includes, is_violated_at }
 
 // The trace has no such window as the command line asks for.
 pub data NoWindow { message: Text }
@@ -53,6 +53,15 @@ pub fn between(recorded: Trace, from: Instant?, to: Instant?) -> Interval {
 pub type Nth = Int where it >= 1
 
 fn nth_violation(recorded: Trace, child: Str, nth: Nth) -> Interval {
+  // It's a violation throughout, and by the domain that was named.
+  claim if succeeds {
+    every row, domain in recorded.chip.domains {
+      if domain.name == child {
+        every time in result.from..result.to { is_violated_at(recorded, row, time) }
+      }
+    }
+  }
+
   domains = recorded.chip.domains
   row = domains.find_where(domain => domain.name == child)
     else fail NoWindow { message: "the chip has no domain '{child}'" }
@@ -66,6 +75,7 @@ fn nth_violation(recorded: Trace, child: Str, nth: Nth) -> Interval {
     fail NoWindow { message: "'{child}' has only {found.size} {noun}" }
   }
 
+  prove every time in found[nth - 1].from..found[nth - 1].to { includes(found, time) }
   found[nth - 1]
 }
 
