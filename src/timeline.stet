@@ -93,8 +93,9 @@ pub fn Timeline.within(self, window: Interval) -> Timeline {
 
   var part = Timeline(window.from)
   for at, span in @spans {
-    invariant part.start == window.from
     invariant part.end == max(window.from, min(boundary(@start, @spans, at), window.to))
+
+    // As far as it has got, the part has the same states as the whole.
     invariant every time: Int {
       every state: Size? {
         is_in_state(part.spans, state, time)

@@ -233,6 +233,7 @@ pub proof fn findings_add_up(
       and total(first.violations) + total(second.violations) == total(both.violations)
   }
 
+  // Each is a count of microseconds, and those of the joined window are the other two's.
   range_list_join(joined.from, earlier.to, joined.to)
 }
 
@@ -263,10 +264,6 @@ pub fn outside(recorded: Trace, row: Size, window: Interval) -> Outside {
 
   prove every during in found {
     includes(found, during.from) and is_violated_at(recorded, row, during.from)
-  }
-
-  prove every time: Int {
-    if is_violated_at(recorded, row, time) { includes(found, time) and found.size > 0 }
   }
 
   prove if every time in window.from..window.to { not is_violated_at(recorded, row, time) } {

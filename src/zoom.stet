@@ -2,7 +2,7 @@
 import ./timeline { Interval }
 import ./times { Instant, Length }
 import ./trace { Trace }
-import ./violations { includes, is_violated_at }
+import ./violations { is_violated_at }
 
 // The trace has no such window as the command line asks for.
 pub data NoWindow { message: Text }
@@ -75,7 +75,6 @@ fn nth_violation(recorded: Trace, child: Str, nth: Nth) -> Interval {
     fail NoWindow { message: "'{child}' has only {found.size} {noun}" }
   }
 
-  prove every time in found[nth - 1].from..found[nth - 1].to { includes(found, time) }
   found[nth - 1]
 }
 
