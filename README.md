@@ -28,8 +28,9 @@ sensors  accel      1     20  85000..85020  85000..85020
 ```
 
 It exits with 0 once it has reported, with or without violations; 1 for a mistake in an input; 2 for
-a wrong command line or a file that can't be read; and 3 if the output can't be written. If the
-report goes to a pipe that's closed early, it ends quietly with 141.
+a wrong command line, a window that the trace doesn't have, or a file that can't be read; and 3 if
+the output can't be written. If the report goes to a pipe that's closed early, it ends quietly with
+141.
 
 Don't send the picture and the report to one place. It isn't refused, but `--out /dev/stdout` prints
 the report after the SVG, which spoils it, and `--out x > x` loses the report.
@@ -94,34 +95,77 @@ In a larger one, each gets a pixel, as far as they go. So brief states still loo
 were: in a browser, hover over a span or a bar for its exact times. A state that comes once in a
 stack gives its own start and end, and one that comes again gives the stack's.
 
+## Zooming in
+
+To report and draw just a window of the trace, add one of these:
+
+    --from 84980 --to 85040               timestamps, as in the report
+    --from +50ms --to +0.06s              times since the trace's start, as on the axis
+    --around accel                        a domain's first violation against its parent
+    --around phy --nth 1 --margin 1.5ms   its Nth, with this much time on each side
+
+A window includes its start but not its end, and `--from` and `--to` default to the trace's. A length
+ends in `us`, `ms` or `s`, and has to come to whole microseconds. Without `--margin`, a violation is
+widened on each side by its own length, and it's never widened past the trace's ends. The whole trace
+is still read, and a mistake anywhere in it is refused. A window that's the whole trace changes
+nothing.
+
+The report then counts only the window's time. For the example, `--from +50ms --to +0.06s` ends:
+
+```
+parent  child  count  total          first        longest
+radio   phy        1   5000  <50000..55000  <50000..55000
+
+Violations outside this window: 1
+```
+
+A violation that crosses an edge is cut there, with `<` if it began earlier and `>` if it goes on.
+The longest goes by its time inside the window, and the earliest wins a tie. The last line counts the
+violations, of all pairs, that have no time in the window. How the trace ends is only given if the
+window reaches that end, and a bare `No violations` becomes `No violations in this window`.
+
+In the picture, the window fills the strips, and tooltips give only time inside it. The axis still
+counts from the trace's start, so the label `84990 µs` is `+84990us` for the next zoom. A thin bar
+above the axis stands for the whole trace, with the window's part picked out.
+
 ## What's proved, and what's tested
 
-Proved, about the numbers:
+Proved, about the numbers, for any window, including the whole trace:
 - A trace's line is accepted exactly when it's blank, or has a valid time and the chip's names, keeps
   time in order and doesn't follow `end`. It also has to be UTF-8 outside its comment, with no
   carriage return in its middle. An accepted line is recorded as the time, domain and state that it
   spells.
 - A trace runs from its first timestamp to its last. Once its lines are accepted, it's refused only
   if that's no time at all.
-- At every microsecond, a domain's spans give the state on its last line at or before that time, or
-  `(unknown)` if there's no such line.
+- Once `--from` and `--to` have been read, they're accepted exactly when they give a window that's in
+  the trace and isn't empty or backward, and that's the window that they choose.
+- What `--around` takes is a violation throughout, by the domain that it names. It's widened by just
+  the margin, or its own length, as far as the trace's ends. That it's the Nth, and all of it, is only
+  tested.
+- At every microsecond of the window, a domain's spans give the state on its last line at or before
+  that time, or `(unknown)` if there's no such line.
 - A domain's residency in a state is the number of microseconds that its lines put it there. Its
-  times, with any `(unknown)`, add up to exactly the trace's duration.
-- The violations found are exactly the moments when the lines put a child at depth zero and its
-  parent at a depth above zero.
-- A pair's unchecked time is exactly the number of microseconds that are unchecked as defined above,
-  and none of them is part of a violation.
+  times, with any `(unknown)`, add up to exactly the window's duration.
+- The violations found are exactly the window's moments when the lines put a child at depth zero and
+  its parent at a depth above zero.
+- A pair's unchecked time is exactly the number of the window's microseconds that are unchecked as
+  defined above, and none of them is part of a violation.
+- The residencies, the time in violation and the unchecked time of two adjoining windows add up to
+  those of the two joined.
 - A pair is found to end with the parent asleep and the child active exactly when their last lines
-  leave them so.
-- The text that follows the residencies is a bare `No violations` exactly when no pair has a
-  violation, unchecked time or such an ending. Then there would be no violation, whatever states
-  filled the unknown time.
+  leave them so and the window reaches the trace's end.
+- The text that follows the residencies is a bare `No violations` exactly when the window is the
+  whole trace and no pair has a violation, unchecked time or such an ending. Then there would be no
+  violation, whatever states filled the unknown time.
+- That text begins with `No violations in this window` exactly when a smaller window has none of
+  those. If it says no more, the rest of the trace has no violation either, though it may have
+  unchecked time or such an ending.
 - A chip's domains are in tree order: each comes after its parent, with only that parent's other
   descendants between them. Its states are in order of depth, and no two domains, or two states,
   share a name. No name begins with `[`, and no state is called `(unknown)` or `(total)`.
 - No picture is saved and no report is printed unless both inputs were read to their ends without a
-  refusal. A run only succeeds if the picture and the report were both written, though the exit code
-  that says so is only tested.
+  refusal, and a window was chosen after that. A run only succeeds if the picture and the report were
+  both written, though the exit code that says so is only tested.
 
 Proved, about what's worked out for the picture:
 - The shade chosen for a deeper state is no lighter, in red, green or blue, than a shallower one's.
@@ -137,21 +181,25 @@ Proved, about what's worked out for the picture:
 - Every violation's pixels are marked, and at least two of them. No pixel is marked but a violation's
   own, or those that widen it to two. A child's marks don't touch, and their counts add up to the
   number of its violations.
+- The window's part of the bar is on the bar, and has the window's own pixels, widened to two if
+  they're fewer.
 
 The proofs stop short of the files at both ends. These are only tested:
+- Reading the command line's times and lengths, and refusing options that don't go together.
 - Reading the chip file's names, depths and indentation, and refusing its mistakes.
 - Splitting the trace file into lines and passing each one on, the messages and the exit codes.
 - Printing the tables and the lines on how the trace ends, including each pair's count, total, first
-  and longest violation.
+  and longest violation, the `<` and `>`, and the number of violations outside the window.
 - All that's written into the SVG: the rows, blocks, shades and marks, which states are in a stack
-  and for how long, the tooltips, the axis, the legend and the picture's size.
+  and for how long, the tooltips, the axis, the subtitle, the bar, the legend and the picture's size.
 
-The tests generate chips of up to eight domains and eight states, with one root or several. They
-compare the report with a model that looks at each microsecond, and read the SVG back to compare its
-shapes with a model too. They check that nothing is cut off and no label is covered, taking a
-character to be 0.6 of the font's size wide; no test renders the picture. The fixed styling is
-compared with src/golden/small.svg, and a script runs a million changes through the built program.
-Other tests fill the disk, and make each call to it fail in turn.
+The tests generate chips of up to eight domains and eight states, with one root or several, and
+windows of their traces. They compare the report with a model that looks at each microsecond, and
+read the SVG back to compare its shapes with a model too. They check that nothing is cut off and no
+label is covered, taking a character to be 0.6 of the font's size wide; no test renders the picture.
+The fixed styling is compared with src/golden/small.svg, and a script runs a million changes through
+the built program, whole and in windows. Other tests fill the disk, and make each call to it fail in
+turn.
 
 A claim says nothing about a run that panics. Overflow and indexes are checked at run time where they
 aren't proved.
