@@ -1,7 +1,11 @@
 # Notes
 
 ## Open questions about the spec
-None.
+- Should a clear island get a bare "No violations" when the rest of the chip isn't clear? The ticket
+  for `--only` asks for that line whenever there's nothing to list, but rule 8 makes it a promise
+  about the whole chip, and the ticket doesn't lift that rule. So if a pair that isn't shown has a
+  violation, unchecked time or such an ending, the line is `No violations in the domains shown`.
+  `No violations in this window` isn't under rule 8, so it goes by the shown pairs alone.
 
 ## Rules that must always hold
 1. A moment is called a violation exactly when a child is at depth zero and its parent's depth is
@@ -16,7 +20,7 @@ None.
    mistake anywhere in the trace, whatever the window.
 8. A bare "No violations" means that there would be none whatever states filled the unknown time,
    and that the trace doesn't end with a parent asleep over an active child. A window that leaves
-   out any of the trace never gets one.
+   out any of the trace never gets one. It speaks for the whole chip, even with `--only`.
 9. A pair's microsecond is unchecked exactly when either domain is unknown, unless the parent is
    known to be active or the child is known to be asleep. It's never counted as a violation.
 10. A span shorter than a column's time never fills a column alone. A column is a thousandth of the
@@ -24,6 +28,9 @@ None.
 11. Every microsecond in a window has the same states, and is a violation or unchecked, exactly as in
     the whole trace. So the times of two adjoining windows add up to those of the two joined.
 12. A window that's the whole trace gives exactly the report and picture that no window does.
+13. A domain that's shown has the same times, and the same violations against its parent, as without
+    `--only`.
+14. `--only` with a chip's only root gives exactly the report and picture that no `--only` does.
 
 ## Other rules
 - Changes at one timestamp take effect together. A domain's last one holds, and a state that lasts
@@ -40,8 +47,12 @@ None.
 - A name is case-sensitive and printable, and can't be listed twice. Any domain may use any state.
 - States are listed from the shallowest to the deepest, and those of equal depth share a shade.
   Shades are spaced by the order of the chip's depths, and not by their size.
-- The `(unknown)` column and the legend's key for it appear only if some domain has such time in
+- The `(unknown)` column and the legend's key for it appear only if a domain that's shown has such
+  time in the window.
+- The legend's two keys for violations appear together, if a domain that's shown has a violation in
   the window.
+- With `--only`, a violation against DOMAIN's own parent has just the pale bar. The stripes, the red
+  bar and the triangle belong to the parent's strip, which isn't drawn.
 - The picture's axis counts from the trace's start. Tooltips and the report use its own timestamps.
 - A stack stands for at least a column's time. It takes what it lacks from the span after it, or at
   the trace's end from the one before, and that span's tooltips then give its parts. A span shorter
@@ -51,6 +62,7 @@ None.
 - The picture grows to fit its names, however long they are.
 - A malformed option is refused before any file is read. A window is only compared with the chip and
   the trace once both have been read, so a mistake in either exits with 1 even if the window is wrong.
+  If `--only` and the window are both wrong, the message is about `--only`.
 - A TIME or a LENGTH may have any number of digits. One that's too large for any trace is outside
   this one, and as a margin it reaches both ends.
 - A violation that begins or ends exactly at a window's edge gets no `<` or `>` there, and nor does
