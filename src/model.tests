@@ -33,7 +33,7 @@ pub data State { name: Text, depth: Int }
 pub data Line { time: Int, row: Size, state: Size }
 
 // `states` is in the file's order. The trace runs from its first line's time until `end`, and the
-// window from `from` up to `to`.
+// window from `from` up to `to`. `only` is the row that --only names.
 pub data Sample {
   domains: List<Domain>,
   states: List<State>,
@@ -42,6 +42,7 @@ pub data Sample {
   end: Int,
   from: Int,
   to: Int,
+  only: Size? = none,
   has_end_line: Bool,
 }
 
@@ -103,6 +104,26 @@ pub fn Sample.zoomed(self, edges: [Edge; 2]) -> Sample {
 }
 
 pub fn Sample.is_whole(self) -> Bool { @from == @start and @to == @end }
+
+// The same sample, with just one domain's island shown.
+pub fn Sample.with_only(self, position: Size) -> Sample {
+  Sample { ..self, only: position % @domains.size }
+}
+
+pub fn Sample.is_shown(self, row: Int) -> Bool {
+  top = @only else return true
+  row == top or (@domains[row].parent is some(parent) and @is_shown(parent))
+}
+
+// The rows that are shown, from the top down.
+pub fn Sample.shown(self) -> List<Size> {
+  List.filled_by(@domains.size, row => Size(row)).filter(row => @is_shown(row))
+}
+
+// How many of a row's ancestors are shown.
+pub fn Sample.indent(self, row: Int) -> Int {
+  if @domains[row].parent is some(parent) and @is_shown(parent) { @indent(parent) + 1 } else { 0 }
+}
 
 pub fn Sample.chip_file(self) -> Text {
   "[states]\n"
