@@ -3,6 +3,7 @@ import cli
 import io
 import system
 import ./chip
+import ./island
 import ./lines { Mistake }
 import ./picture
 import ./report
@@ -103,10 +104,11 @@ fn run(options: Options) {
     fail Failure { exit_code: 2, message: e.unquoted() }
   }
 
+  shown = island.whole(recorded.chip)
   window = choose_window(options, recorded)
 
   // The picture comes first, so that it's still saved if the report is piped to `head`.
-  io.save_or_print(out, add => add(picture.svg(recorded, window))) catch e {
+  io.save_or_print(out, add => add(picture.svg(recorded, window, shown))) catch e {
     fail Failure { exit_code: 3, message: e.unquoted() }
   }
 

@@ -223,9 +223,10 @@ test "it saves the picture" with scenarios {
   with_tool(() => {
     expect residency().exit_code == 0
     recorded = samples.read_trace(small_trace)
-    expect read_file("out.svg") == picture.svg(recorded, recorded.whole())
+    all = island.whole(recorded.chip)
+    expect read_file("out.svg") == picture.svg(recorded, recorded.whole(), all)
     expect residency("chip trace --from 420 --to 800").exit_code == 0
-    expect read_file("out.svg") == picture.svg(recorded, Interval { from: 420, to: 800 })
+    expect read_file("out.svg") == picture.svg(recorded, Interval { from: 420, to: 800 }, all)
   })
 }
 

@@ -146,9 +146,7 @@ pub fn Sample.state_at(self, row: Int, moment: Int) -> Size? {
   @lines.last_where(line => line.row == row and line.time <= moment)?.state
 }
 
-pub fn Sample.has_unknown(self) -> Bool {
-  Set.of(@lines.filter(line => line.time <= @from).map(line => line.row)).size < @domains.size
-}
+pub fn Sample.has_unknown(self) -> Bool { @shown().any(row => @state_at(row, @from) is none) }
 
 pub fn Sample.is_violated_at(self, child: Int, moment: Int) -> Bool {
   parent = @domains[child].parent else return false
@@ -197,7 +195,7 @@ pub fn Sample.violations_inside(self, child: Int) -> List<(Int, Int)> {
 }
 
 pub fn Sample.has_violation(self) -> Bool {
-  for row in 0..@domains.size {
+  for row in @shown() {
     if not @violations_inside(row).is_empty() { return true }
   }
 

@@ -1,7 +1,8 @@
-// Draws a window of a trace as an SVG: a strip for each domain, under a time axis and above a
-// legend.
+// Draws a window of a trace as an SVG: a strip for each domain that's shown, under a time axis and
+// above a legend.
 import markup
 import unicode
+import ./island { Rows }
 import ./layout { Block, Mark, Scale, Tick, strip_height, strip_width }
 import ./palette { Palette }
 import ./timeline { Interval, Timeline }
@@ -17,36 +18,44 @@ const level_indent = 18
 const legend_pitch = 24
 const character_width = 8  // of the monospace font, rounded up
 
-// `marks` has each row's violations against its parent.
-type Picture { recorded: read Trace, scale: Scale, colors: Palette, marks: List<List<Mark>> }
+// `marks` has each of the chip's rows' violations against its parent, if the row is shown.
+type Picture {
+  recorded: read Trace,
+  scale: Scale,
+  shown: Rows,
+  colors: Palette,
+  marks: List<List<Mark>>,
+}
   claim @recorded.start <= @scale.whole.from and @scale.whole.to <= @recorded.end
 
 fn text_width(text: Str) -> Int { unicode.display_width(text) * character_width }
 
-fn row_top(row: Int) -> Int { rows_top + row * row_pitch }
+fn Picture.row_top(self, row: Int) -> Int { rows_top + (row - @shown.first) * row_pitch }
 
 fn times(during: Interval) -> Text { "{during.from}..{during.to} µs" }
 
-pub fn svg(recorded: Trace, window: Interval) -> Text {
-  require recorded.whole().contains(window)
+pub fn svg(recorded: Trace, window: Interval, shown: Rows) -> Text {
+  require recorded.whole().contains(window), shown.end <= recorded.chip.domains.size
 
   domains = recorded.chip.domains
   scale = Scale { whole: window }
-  marks = List.filled_by(
-    domains.size,
-    row => scale.marks(violations.of_child(recorded, row, window).violations),
-  )
-  picture = Picture { recorded, scale, colors: Palette(recorded.chip.states), marks }
+  var marks = List.filled(domains.size, List<Mark>())
+  for row in shown.first..shown.end {
+    marks[row] = scale.marks(violations.of_child(recorded, row, window).violations)
+  }
+
+  picture = Picture { recorded, scale, shown, colors: Palette(recorded.chip.states), marks }
   var labels_width = 0
-  for domain in domains {
-    labels_width = max(labels_width, domain.level * level_indent + text_width(domain.name))
+  for row in shown.first..shown.end {
+    indent = shown.indent(domains, row) * level_indent
+    labels_width = max(labels_width, indent + text_width(domains[row].name))
   }
 
   // The strips begin at x = 0, and the labels are to the left of that.
   labels_left = -labels_width - margin
-  rows = List.filled_by(domains.size, row => picture.row(row, labels_left))
+  rows = List.filled_by(shown.size(), at => picture.row(shown.first + at, labels_left))
   legend = picture.legend()
-  legend_top = row_top(domains.size) + 8
+  legend_top = picture.row_top(shown.end) + 8
   ticks = scale.ticks(recorded.whole())
   subtitle = picture.subtitle()
   var left = labels_left - margin
@@ -97,7 +106,7 @@ fn Picture.overview(self) -> List<Html> {
 }
 
 fn Picture.axis(self, ticks: [Tick]) -> List<Html> {
-  height = @recorded.timelines.size * row_pitch + 2
+  height = @shown.size() * row_pitch + 2
   var parts = List<Html>()
   for tick in ticks {
     parts.push("""
@@ -111,13 +120,13 @@ fn Picture.axis(self, ticks: [Tick]) -> List<Html> {
 
 fn Picture.row(self, row: Size, labels_left: Int) -> Html {
   domain = @recorded.chip.domains[row]
-  label_x = labels_left + domain.level * level_indent
+  label_x = labels_left + @shown.indent(@recorded.chip.domains, row) * level_indent
   middle = strip_height / 2
   var parts = List<Html>()
-  if domain.parent is some(parent) {
+  if domain.parent is some(parent) and @shown.has(parent) {
     // An elbow leads down from the parent's name.
     x = label_x - level_indent + 4
-    top = row_top(parent) - row_top(row) + middle + 10
+    top = @row_top(parent) - @row_top(row) + middle + 10
     parts.push("""
       <polyline points="{x},{top} {x},{middle} {label_x - 4},{middle}" fill="none" stroke="#9aa2b1"/>
 
@@ -129,7 +138,7 @@ fn Picture.row(self, row: Size, labels_left: Int) -> Html {
   parts.append(@warnings(row))
 
   """
-    <g class="row" transform="translate(0 {row_top(row)})">
+    <g class="row" transform="translate(0 {@row_top(row)})">
     <text x="{label_x}" y="{middle + 4}">{domain.name}</text>
     {parts}</g>
 
@@ -237,7 +246,8 @@ fn Picture.keys(self) -> List<Key> {
     keys.push(Key { fill: @fill(position), label: "{state.name} ({meaning})" })
   }
 
-  if @recorded.timelines.any(history => history.span_at(@scale.whole.from).state is none) {
+  histories = @recorded.timelines[@shown.first..@shown.end]
+  if histories.any(history => history.span_at(@scale.whole.from).state is none) {
     keys.push(Key { fill: @fill(none), label: @state_name(none) })
   }
 

@@ -3,7 +3,11 @@ import ./drawing { Area, Drawing, Group, Shape }
 import ./model { Draft, Edge }
 import ./samples { read_trace }
 
-fn whole_svg(recorded: Trace) -> Text { svg(recorded, recorded.whole()) }
+fn window_svg(recorded: Trace, window: Interval) -> Text {
+  svg(recorded, window, island.whole(recorded.chip))
+}
+
+fn whole_svg(recorded: Trace) -> Text { window_svg(recorded, recorded.whole()) }
 
 fn rows_in(source: Str) -> List<Group> { drawing.read(source).rows }
 
@@ -130,7 +134,7 @@ test "a one-microsecond violation in an hour is marked on the parent and on the 
 
 test "a window fills the strips, and a sliver of a long span at its edge is stacked" {
   recorded = read_trace("0 soc off\n0 gpu on\n500001 soc on\n550000 soc nap\n1000000 end")
-  rects = rows_in(svg(recorded, Interval { from: 500_000, to: 600_000 }))[0].rects()
+  rects = rows_in(window_svg(recorded, Interval { from: 500_000, to: 600_000 }))[0].rects()
   expect rects
       .filter(rect => rect.text != "")
       .map(rect => "{rect.x}+{rect.width} {rect.text}")
@@ -194,14 +198,25 @@ fn sample_of(draft: Draft) -> model.Sample {
   draft.sample(delays: [0, 1, 3, 40, 900, 2500, 70_000, 31_000_000])
 }
 
-// A test that calls this runs with the whole trace, and again with a window of it.
-fn each_view(draft: Draft, window: [Edge; 2]) -> model.Sample {
-  if each(false, true) { sample_of(draft).zoomed(window) } else { sample_of(draft) }
+// A test that calls this runs with the whole chip, and again with one island of it.
+fn each_part(draft: Draft, only: u8) -> model.Sample {
+  if each(false, true) { sample_of(draft).with_only(only) } else { sample_of(draft) }
+}
+
+// And one that calls this runs each of those with the whole trace, and with a window of it.
+fn each_view(draft: Draft, window: [Edge; 2], only: u8) -> model.Sample {
+  sample = each_part(draft, only)
+  if each(false, true) { sample.zoomed(window) } else { sample }
 }
 
 fn drawing_of(sample: model.Sample) -> Drawing {
   recorded = read_trace(sample.trace_file(), sample.chip_file())
-  drawing.read(svg(recorded, Interval { from: sample.from, to: sample.to }))
+  shown = match sample.only {
+    some(top) => island.named(recorded.chip, sample.domains[top].name) else panic("it's a domain")
+    none => island.whole(recorded.chip)
+  }
+
+  drawing.read(svg(recorded, Interval { from: sample.from, to: sample.to }, shown))
 }
 
 fn place(sample: model.Sample, time: Int) -> Int {
@@ -231,8 +246,8 @@ fn expect_everything_in_view(shown: Drawing) {
   }
 }
 
-test "nothing is cut off, and nothing covers a label" (draft: Draft, window: [Edge; 2]) {
-  expect_everything_in_view(drawing_of(each_view(draft, window)))
+test "nothing is cut off, and nothing covers a label" (draft: Draft, window: [Edge; 2], only: u8) {
+  expect_everything_in_view(drawing_of(each_view(draft, window, only)))
 }
 
 test "long names and the longest trace fit too" {
@@ -249,13 +264,17 @@ test "long names and the longest trace fit too" {
   )
 }
 
-test "rows are in tree order, and each name is indented under its parent's" (draft: Draft) {
-  sample = sample_of(draft)
+test "rows are in tree order, and each name is indented under its parent's" (
+  draft: Draft,
+  only: u8,
+) {
+  sample = each_part(draft, only)
   shown = drawing_of(sample)
-  expect shown.rows.map(row => row.label().text) == sample.domains.map(domain => domain.name)
+  expect shown.rows.map(row => row.label().text)
+    == sample.shown().map(row => sample.domains[row].name)
   for at, row in shown.rows {
     label = row.label()
-    expect label.x == shown.rows[0].label().x + 18 * sample.domains[at].level
+    expect label.x == shown.rows[0].label().x + 18 * sample.indent(sample.shown()[at])
     expect label.x + label.width < 0 and 0 <= label.y and label.y + label.height <= 28
 
     // All of a row is above the next one's bars, or above the legend.
@@ -264,13 +283,15 @@ test "rows are in tree order, and each name is indented under its parent's" (dra
   }
 }
 
-test "an elbow leads from below a parent's name to its child's" (draft: Draft) {
-  sample = sample_of(draft)
+test "an elbow leads from below a parent's name to its child's" (draft: Draft, only: u8) {
+  sample = each_part(draft, only)
   rows = drawing_of(sample).rows
   for at, row in rows {
     elbows = row.all("polyline")
-    expect elbows.size == Int(sample.domains[at].parent is not none)
-    parent = rows[sample.domains[at].parent else continue]
+    parent_at =
+      sample.shown().find_where(other => other == sample.domains[sample.shown()[at]].parent)
+    expect elbows.size == Int(parent_at is not none)
+    parent = rows[parent_at else continue]
     (above, own) = (parent.area(parent.label()), row.area(row.label()))
     [start, corner, end] = elbows[0].points else panic("an elbow has three points")
     expect above.left < start.0 < above.left + 8 and 0 < row.top + start.1 - above.bottom < 8
@@ -369,7 +390,7 @@ test "the subtitle and a bar above the axis say where a window is" (
 
 test "a microsecond's part of the bar is two pixels wide, and on the bar at either end" {
   (from, x) = each((0, 0), (1_800_000_000, 500), (3_599_999_999, 998))
-  source = svg(read_trace("0 soc on\n3600000000 end"), Interval { from, to: from + 1 })
+  source = window_svg(read_trace("0 soc on\n3600000000 end"), Interval { from, to: from + 1 })
   (_, part) = overview_of(drawing.read(source))
   expect part.x == x and part.width == 2
 }
@@ -390,7 +411,8 @@ test "an axis has two exact labels or more that fit, however short the window an
         last - 800 - length,
         last - length,
       ] {
-        shown = drawing.read(svg(recorded, Interval { from: 7 + from, to: 7 + from + length }))
+        shown =
+          drawing.read(window_svg(recorded, Interval { from: 7 + from, to: 7 + from + length }))
         expect_window_axis(shown, from, from + length)
       }
     }
@@ -435,8 +457,9 @@ fn channels(fill: Str) -> List<Int> {
 test "the legend goes from the shallowest state to the deepest, and from light to dark" (
   draft: Draft,
   window: [Edge; 2],
+  only: u8,
 ) {
-  sample = each_view(draft, window)
+  sample = each_view(draft, window, only)
   keys = legend_of(drawing_of(sample))
   states = sample.shallowest_first().map(state => copy sample.states[state])
   var labels = states.map(state => {
@@ -502,11 +525,13 @@ fn model_bands(
 test "a strip shows every microsecond in its place, in the legend's shade for its state" (
   draft: Draft,
   window: [Edge; 2],
+  only: u8,
 ) {
-  sample = each_view(draft, window)
+  sample = each_view(draft, window, only)
   shown = drawing_of(sample)
   keys = legend_of(shown)
-  for row, group in shown.rows {
+  for position, group in shown.rows {
+    row = sample.shown()[position]
     bands = group.rects().filter(rect => not is_warning(rect))
     var left = 0, now = sample.from
     for stack in bands.chunks_by(band => band.x) {
@@ -623,9 +648,11 @@ fn Warning.pointer(self) -> Shape {
 test "every violation is marked on top of the shades, however brief, and nothing else is" (
   draft: Draft,
   window: [Edge; 2],
+  only: u8,
 ) {
-  sample = each_view(draft, window)
-  for row, group in drawing_of(sample).rows {
+  sample = each_view(draft, window, only)
+  for position, group in drawing_of(sample).rows {
+    row = sample.shown()[position]
     var expected =
       model_warnings(sample, row).map(warning => warning.rect(-6, 6, "#f48f8a", warning.tip))
     for child, domain in sample.domains {
@@ -640,6 +667,39 @@ test "every violation is marked on top of the shades, however brief, and nothing
     expect group.shapes.count(shape => is_warning(shape)) == expected.size
     expect group.shapes.last_items(expected.size) == expected
   }
+}
+
+// A row's strip and its warnings, without its label and its elbow.
+fn strip_of(row: Group) -> List<Shape> {
+  row.shapes.filter(shape => shape.element is not "text" | "polyline")
+}
+
+test "an island's strips, shades, subtitle and axis are those of the whole chip's picture" (
+  draft: Draft,
+  window: [Edge; 2],
+  only: u8,
+) {
+  sample = if each(false, true) { sample_of(draft).zoomed(window) } else { sample_of(draft) }
+  alone = sample.with_only(only)
+  (all, part) = (drawing_of(sample), drawing_of(alone))
+  expect part.rows.map(row => strip_of(row)) == alone.shown().map(row => strip_of(all.rows[row]))
+
+  states = sample.states.size
+  expect legend_of(part)[..states] == legend_of(all)[..states]
+  expect part.page.all("text")[1].text == all.page.all("text")[1].text
+  expect part.page.all("text")[2..] == all.page.all("text")[2..]
+}
+
+test "an island's picture is laid out as if the chip had no other domains" {
+  states = "[states]\non 0\noff 1\n[domains]\n"
+  inside = "0 radio on\n0 phy on\n4 radio off\n6 phy off\n9 end"
+  recorded = read_trace(
+    "0 bus on\n" + inside,
+    states + "soc\n a_domain_with_a_long_name\n bus\n  radio\n   phy\n  uart\npmic",
+  )
+  shown = island.named(recorded.chip, "radio") else panic("it's a domain")
+  expect svg(recorded, recorded.whole(), shown)
+    == whole_svg(read_trace(inside, states + "radio\n phy"))
 }
 
 // This has one of everything, and was checked by eye in a browser. It pins what the other tests
