@@ -3,7 +3,7 @@ import cli
 import io
 import system
 import ./chip
-import ./island
+import ./island { Rows }
 import ./lines { Mistake }
 import ./picture
 import ./report
@@ -22,6 +22,7 @@ data Options {
   around: Text?,    // choose the window around this domain's first violation against its parent
   nth: zoom.Nth?,   // take its Nth violation instead
   margin: Length?,  // the time on each side, like 1.5ms, instead of the violation's own length
+  only: Text?,      // show just this domain and all that's nested in it
 }
   where around is none or (from is none and to is none), "--around can't go with --from or --to",
     around is not none or (nth is none and margin is none), "--nth and --margin need --around"
@@ -34,7 +35,8 @@ Options is cli.Cli {
   to as "--to TIME",
   around as "--around CHILD",
   nth as "--nth N",
-  margin as "--margin LENGTH"
+  margin as "--margin LENGTH",
+  only as "--only DOMAIN"
 }
 
 data Failure { exit_code: u8, message: Text }
@@ -67,6 +69,12 @@ fn refuse_to_overwrite(input: Path, out: Path) {
   }
 }
 
+fn choose_rows(options: Options, recorded: Trace) -> Rows {
+  name = options.only else return island.whole(recorded.chip)
+  island.named(recorded.chip, name)
+    else fail Failure { exit_code: 2, message: "the chip has no domain '{name}'" }
+}
+
 fn choose_window(options: Options, recorded: Trace) -> Interval {
   {
     match options.around {
@@ -88,6 +96,11 @@ fn run(options: Options) {
   claim before io.with_stdout(_) { choose_window returned _ }
   claim before choose_window(_, _) { read_trace returned _ }
 
+  // The same goes for a domain that --only can't find.
+  claim before io.save_or_print(_, _) { choose_rows returned _ }
+  claim before io.with_stdout(_) { choose_rows returned _ }
+  claim before choose_rows(_, _) { read_trace returned _ }
+
   // Success means that the picture was saved and the report was printed.
   claim if succeeds { io.save_or_print returned _ and io.with_stdout returned _ }
 
@@ -104,7 +117,7 @@ fn run(options: Options) {
     fail Failure { exit_code: 2, message: e.unquoted() }
   }
 
-  shown = island.whole(recorded.chip)
+  shown = choose_rows(options, recorded)
   window = choose_window(options, recorded)
 
   // The picture comes first, so that it's still saved if the report is piped to `head`.
@@ -112,7 +125,7 @@ fn run(options: Options) {
     fail Failure { exit_code: 3, message: e.unquoted() }
   }
 
-  io.with_stdout(add => add(report.text(recorded, window))) catch e {
+  io.with_stdout(add => add(report.text(recorded, window, shown))) catch e {
     fail Failure { exit_code: 3, message: "the report is incomplete: {e.text()}" }
   }
 }

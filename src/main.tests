@@ -554,6 +554,43 @@ test "options that don't go together, or have a bad value, are refused" with sce
   })
 }
 
+const island_chip = """
+  [states]
+  run 0
+  ret 1
+  off 2
+  [domains]
+  soc
+    cpu
+      core
+    radio
+      phy
+        pll
+    debug_uart
+  """
+
+fn with_islands(trace_file: Str, scene: fn()) {
+  with_radio(trace_file, () => {
+    write_file("chip", island_chip)
+    scene()
+  })
+}
+
+test "a clear island gets no bare all-clear unless the rest of the chip is clear too"
+    with scenarios {
+  (lines, verdict) = each(
+    ("0 phy off\n9 end", "No violations"),
+    ("0 phy run\n5 phy off\n9 end", "No violations in the domains shown"),  // a violation
+    ("5 phy off\n9 end", "No violations in the domains shown"),             // unchecked time
+    ("0 phy off\n9 phy run", "No violations in the domains shown"),         // how it ends
+  )
+  with_islands("0 soc run\n0 cpu run\n0 radio off\n0 pll off\n{lines}", () => {
+    // One island is above the phy's row, and the other is below it.
+    outcome = zoomed("--only {each("cpu", "debug_uart")}")
+    expect outcome.exit_code == 0 and outcome.stdout.ends_with("\n\n{verdict}\n")
+  })
+}
+
 // The model below is written from the spec. It looks at one microsecond at a time.
 fn model_time_in(sample: Sample, row: Int, state: Size?) -> Int {
   var count = 0
@@ -587,7 +624,8 @@ fn model_times(sample: Sample, child: Int, run: (Int, Int)) -> Text {
 
 fn model_violation_lines(sample: Sample) -> List<Text> {
   var expected = List<Text>()
-  for row, child in sample.domains {
+  for row in sample.shown() {
+    child = sample.domains[row]
     parent = child.parent else continue
     runs = model_violations(sample, row)
     first = runs.first() else continue
@@ -613,7 +651,8 @@ fn model_violation_lines(sample: Sample) -> List<Text> {
 
 fn model_unchecked_lines(sample: Sample) -> List<Text> {
   var expected = List<Text>()
-  for row, child in sample.domains {
+  for row in sample.shown() {
+    child = sample.domains[row]
     parent = child.parent else continue
     var total = 0
     for moment in sample.from..sample.to {
@@ -638,7 +677,8 @@ fn model_unchecked_lines(sample: Sample) -> List<Text> {
 fn model_ending_lines(sample: Sample) -> List<Text> {
   if sample.to < sample.end { return [] }
   var expected = List<Text>()
-  for row, child in sample.domains {
+  for row in sample.shown() {
+    child = sample.domains[row]
     parent = child.parent else continue
     if not sample.is_violated_at(row, sample.end) { continue }
     if expected.is_empty() { expected.push("") }
@@ -652,11 +692,18 @@ fn model_ending_lines(sample: Sample) -> List<Text> {
 
 fn model_outside_lines(sample: Sample) -> List<Text> {
   var count = 0
-  for row in 0..sample.domains.size {
+  for row in sample.shown() {
     count += sample.violations(row).size - model_violations(sample, row).size
   }
 
   if count == 0 { [] } else { ["", "Violations outside this window: {count}"] }
+}
+
+fn model_all_clear(sample: Sample) -> Text {
+  if not sample.is_whole() { return "No violations in this window" }
+  all = Sample { ..sample, only: none }
+  listed = model_violation_lines(all) + model_unchecked_lines(all) + model_ending_lines(all)
+  if listed.is_empty() { "No violations" } else { "No violations in the domains shown" }
 }
 
 fn model_report(sample: Sample) -> List<Text> {
@@ -672,8 +719,8 @@ fn model_report(sample: Sample) -> List<Text> {
       "domain {names} (total)"
     },
   ]
-  for row, domain in sample.domains {
-    var line = "  ".repeat(domain.level) + domain.name
+  for row in sample.shown() {
+    var line = "  ".repeat(sample.indent(row)) + sample.domains[row].name
     for state in states { line.add(" {model_time_in(sample, row, state)}") }
     if sample.has_unknown() { line.add(" {model_time_in(sample, row, none)}") }
     expected.push("{line} {sample.to - sample.from}")
@@ -685,7 +732,7 @@ fn model_report(sample: Sample) -> List<Text> {
     expected.push("")
     expected.push(
       if doubts.is_empty() {
-        if sample.is_whole() { "No violations" } else { "No violations in this window" }
+        model_all_clear(sample)
       } else {
         "No violations in the time that could be checked"
       }
@@ -720,6 +767,24 @@ test "a window's report matches the slow model too" (draft: Draft, edges: [Edge;
     outcome = residency("chip trace --from {sample.from} --to +{sample.to - sample.start}us")
     expect outcome.exit_code == 0
     expect outcome.stdout.lines().map(line => without_padding(line)) == model_report(sample)
+  })
+}
+
+test "each island's report matches the slow model, in the whole trace and in a window" (
+  draft: Draft,
+  edges: [Edge; 2],
+) with scenarios {
+  all = draft.sample(delays: [0, 1, 2, 3])
+  with_tool(() => {
+    write_file("chip", all.chip_file())
+    write_file("trace", all.trace_file())
+    for top, domain in all.domains {
+      for sample in [all.with_only(top), all.with_only(top).zoomed(edges)] {
+        outcome = zoomed("--only {domain.name} --from {sample.from} --to {sample.to}")
+        expect outcome.exit_code == 0
+        expect outcome.stdout.lines().map(line => without_padding(line)) == model_report(sample)
+      }
+    }
   })
 }
 

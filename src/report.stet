@@ -1,21 +1,28 @@
 // The text that the command prints.
 import unicode { Align }
+import ./island { Rows }
 import ./timeline { Interval }
 import ./trace { Trace }
-import ./violations { Outside, ends_in_violation, is_clear, is_violated_at, rules_out_violations }
+import ./violations {
+  Findings, Outside, ends_in_violation, is_clear, is_violated_at, rules_out_violations,
+}
 
-pub fn text(recorded: Trace, window: Interval) -> Text {
+pub fn text(recorded: Trace, window: Interval, shown: Rows) -> Text {
   var heading = "Residency in microseconds, from {window.from} to {window.to}"
   if window != recorded.whole() {
     heading.add(", in a trace from {recorded.start} to {recorded.end}")
   }
 
-  "{heading}\n\n" + residency_table(recorded, window) + "\n" + findings(recorded, window)
+  "{heading}\n\n"
+    + residency_table(recorded, window, shown)
+    + "\n"
+    + findings(recorded, window, shown)
 }
 
 // The last headings are in parentheses, to tell them from a state called "unknown" or "total".
-fn residency_table(recorded: Trace, window: Interval) -> Text {
-  residencies = List.filled_by(recorded.timelines.size, row => recorded.residency(row, window))
+fn residency_table(recorded: Trace, window: Interval, shown: Rows) -> Text {
+  domains = recorded.chip.domains
+  residencies = List.filled_by(shown.size(), at => recorded.residency(shown.first + at, window))
   has_unknown = residencies.any(residency => residency.unknown > 0)
 
   var headings: List<Text> = ["domain"]
@@ -24,9 +31,9 @@ fn residency_table(recorded: Trace, window: Interval) -> Text {
   headings.push("(total)")
 
   var rows: List<List<Text>> = [headings]
-  for row, domain in recorded.chip.domains {
-    residency = residencies[row]
-    var cells: List<Text> = ["  ".repeat(domain.level) + domain.name]
+  for at, residency in residencies {
+    row = shown.first + at
+    var cells: List<Text> = ["  ".repeat(shown.indent(domains, row)) + domains[row].name]
     for time in residency.by_state { cells.push("{time}") }
     if has_unknown { cells.push("{residency.unknown}") }
     cells.push("{residency.total()}")
@@ -37,7 +44,10 @@ fn residency_table(recorded: Trace, window: Interval) -> Text {
 }
 
 // There's a line for each pair of domains, since one bug can repeat a million times in a trace.
-fn findings(recorded: Trace, window: Interval) -> Text {
+fn findings(recorded: Trace, window: Interval, shown: Rows) -> Text {
+  require shown.end <= recorded.chip.domains.size
+
+  // A bare all-clear speaks for the whole chip, whichever rows are shown.
   claim if result == "No violations\n" { rules_out_violations(recorded) }
   claim if result == "No violations\n" {
     every child in 0..recorded.chip.domains.size { not ends_in_violation(recorded, child) }
@@ -46,13 +56,17 @@ fn findings(recorded: Trace, window: Interval) -> Text {
   claim (result == "No violations\n")
     == (window == recorded.whole()
       and every child in 0..recorded.chip.domains.size { is_clear(recorded, child, window) })
+  claim (result == "No violations in the domains shown\n")
+    == (window == recorded.whole()
+      and (every child in shown.first..shown.end { is_clear(recorded, child, window) })
+      and any child in 0..recorded.chip.domains.size { not is_clear(recorded, child, window) })
   claim result.starts_with("No violations in this window\n")
     == (window != recorded.whole()
-      and every child in 0..recorded.chip.domains.size { is_clear(recorded, child, window) })
+      and every child in shown.first..shown.end { is_clear(recorded, child, window) })
 
-  // If that's all it says, the rest of the trace has no violation either.
+  // If that's all it says, those domains have no violation in the rest of the trace either.
   claim if result == "No violations in this window\n" {
-    every child in 0..recorded.chip.domains.size {
+    every child in shown.first..shown.end {
       every time: Int { not is_violated_at(recorded, child, time) }
     }
   }
@@ -61,17 +75,18 @@ fn findings(recorded: Trace, window: Interval) -> Text {
   var violated: List<List<Text>> = [["parent", "child", "count", "total", "first", "longest"]]
   var unchecked: List<List<Text>> = [["parent", "child", "total"]]
   var endings = "", left_out = 0
-  for row, domain in domains {
+  for row in shown.first..shown.end {
     invariant (violated.size == 1 and unchecked.size == 1 and endings.is_empty())
-      == every child in 0..row { is_clear(recorded, child, window) }
+      == every child in shown.first..row { is_clear(recorded, child, window) }
 
     invariant left_out >= 0
     invariant if violated.size == 1 and left_out == 0 {
-      every child in 0..row {
+      every child in shown.first..row {
         every time: Int { not is_violated_at(recorded, child, time) }
       }
     }
 
+    domain = domains[row]
     parent = domain.parent else continue
     pair: List<Text> = [domains[parent].name, domain.name]
     found = violations.of_child(recorded, row, window)
@@ -100,12 +115,28 @@ fn findings(recorded: Trace, window: Interval) -> Text {
       + format_table(violated, name_columns: 2)
       + doubts
   } else if doubts.is_empty() {
-    if window == recorded.whole() { "No violations\n" } else { "No violations in this window\n" }
+    if window != recorded.whole() {
+      "No violations in this window\n"
+    } else if is_rest_clear(recorded, shown) {
+      "No violations\n"
+    } else {
+      "No violations in the domains shown\n"
+    }
   } else {
     "No violations in the time that could be checked\n" + doubts
   }
 
   if left_out > 0 { inside + "\nViolations outside this window: {left_out}\n" } else { inside }
+}
+
+// Whether the whole trace has nothing to list for the rows that aren't shown.
+fn is_rest_clear(recorded: Trace, shown: Rows) -> Bool {
+  for row in 0..recorded.chip.domains.size {
+    if shown.has(row) { continue }
+    if violations.of_child(recorded, row, recorded.whole()) != Findings {} { return false }
+  }
+
+  true
 }
 
 // The count, the total, the first and the longest of a pair's violations.
