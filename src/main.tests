@@ -2,6 +2,7 @@
 import server/scenarios {
   CommandResult, main_host, read_file, run_command, start_command, write_file,
 }
+import ./drawing
 import ./model { Draft, Edge, Sample }
 import ./samples { small_chip }
 
@@ -569,10 +570,236 @@ const island_chip = """
     debug_uart
   """
 
+// The phy's violation is 1200..1230, and the radio's is 1500..1600.
+const busy_trace = """
+  1000 soc run
+  1000 cpu run
+  1000 core run
+  1000 radio run
+  1000 phy run
+  1000 pll off
+  1050 debug_uart off
+  1100 core off
+  1120 cpu ret
+  1200 radio off
+  1230 phy off
+  1450 radio run
+  1500 soc ret
+  1600 radio off
+  1900 soc run
+  2000 cpu run
+  """
+
+// No pair has anything to list, though debug_uart is unknown at first.
+const clear_trace = """
+  1000 soc run
+  1000 cpu run
+  1000 core run
+  1000 radio off
+  1000 phy off
+  1000 pll off
+  1050 debug_uart run
+  1100 core off
+  1120 cpu ret
+  1300 debug_uart off
+  1400 soc ret
+  2000 end
+  """
+
 fn with_islands(trace_file: Str, scene: fn()) {
   with_radio(trace_file, () => {
     write_file("chip", island_chip)
     scene()
+  })
+}
+
+test "--only shows an island, and its violations against its own parent" with scenarios {
+  stdout = """
+    Residency in microseconds, from 1000 to 2000
+
+    domain   run  ret   off  (total)
+    radio    350    0   650     1000
+      phy    230    0   770     1000
+        pll    0    0  1000     1000
+
+    Violations, where a parent slept while its child was active
+
+    parent  child  count  total       first     longest
+    soc     radio      1    100  1500..1600  1500..1600
+    radio   phy        1     30  1200..1230  1200..1230
+
+    """
+  with_islands(busy_trace, () => { expect zoomed("--only radio") == CommandResult { stdout } })
+}
+
+test "the picture of an island has its strips, and a pale bar for its own parent" with scenarios {
+  with_islands(busy_trace, () => {
+    expect zoomed("--only radio").exit_code == 0
+    rows = drawing.read(read_file("out.svg") else "").rows
+    warnings = rows.map(row => {
+      marks = row.rects().filter(rect => not rect.text.contains(" for "))
+      row.label().text + marks.map(rect => ", {rect.x}+{rect.width} {rect.fill}").join("")
+    })
+
+    expect warnings.join("\n") == """
+      radio, 500+100 #f48f8a, 200+30 url(#stripes), 200+30 #f03214
+      phy, 200+30 #f48f8a
+      pll
+      """
+  })
+}
+
+test "an island has its unchecked time and its ending" with scenarios {
+  stdout = """
+    Residency in microseconds, from 1000 to 1100
+
+    domain  run  ret  off  (unknown)  (total)
+    phy      60    0    0         40      100
+      pll    30    0   30         40      100
+
+    Violations, where a parent slept while its child was active
+
+    parent  child  count  total       first     longest
+    radio   phy        1     40  1040..1080  1040..1080
+
+    Unchecked, where an unknown state could hide a violation
+
+    parent  child  total
+    radio   phy       40
+    phy     pll       40
+
+    The trace ends with radio asleep and phy active
+
+    """
+  trace_file = """
+    1000 soc run
+    1000 cpu off
+    1000 core off
+    1000 debug_uart off
+    1010 radio off
+    1040 phy run
+    1040 pll run
+    1070 pll off
+    1080 radio run
+    1100 radio off
+    """
+  with_islands(trace_file, () => { expect zoomed("--only phy") == CommandResult { stdout } })
+}
+
+test "unknown time in a row that isn't shown adds no column" with scenarios {
+  stdout = """
+    Residency in microseconds, from 1000 to 2000
+
+    domain  run  ret  off  (total)
+    cpu     120  880    0     1000
+      core  100    0  900     1000
+
+    No violations
+
+    """
+  with_islands(clear_trace, () => { expect zoomed("--only cpu") == CommandResult { stdout } })
+}
+
+test "an island may be one domain, with unknown time of its own" with scenarios {
+  stdout = """
+    Residency in microseconds, from 1000 to 2000
+
+    domain      run  ret  off  (unknown)  (total)
+    debug_uart  250    0  700         50     1000
+
+    No violations
+
+    """
+  with_islands(clear_trace, () => {
+    expect zoomed("--only debug_uart") == CommandResult { stdout }
+  })
+}
+
+test "--only goes with a window" with scenarios {
+  stdout = """
+    Residency in microseconds, from 1300 to 1480, in a trace from 1000 to 2000
+
+    domain   run  ret  off  (total)
+    radio     30    0  150      180
+      phy      0    0  180      180
+        pll    0    0  180      180
+
+    No violations in this window
+
+    Violations outside this window: 2
+
+    """
+  with_islands(busy_trace, () => {
+    expect zoomed("--only radio --from +0.3ms --to 1480") == CommandResult { stdout }
+  })
+}
+
+test "--only goes with --around" with scenarios {
+  stdout = """
+    Residency in microseconds, from 1170 to 1260, in a trace from 1000 to 2000
+
+    domain        run  ret  off  (total)
+    soc            90    0    0       90
+      cpu           0   90    0       90
+        core        0    0   90       90
+      radio        30    0   60       90
+        phy        60    0   30       90
+          pll       0    0   90       90
+      debug_uart    0    0   90       90
+
+    Violations, where a parent slept while its child was active
+
+    parent  child  count  total       first     longest
+    radio   phy        1     30  1200..1230  1200..1230
+
+    Violations outside this window: 1
+
+    """
+  with_islands(busy_trace, () => {
+    expect zoomed("--only soc --around phy") == CommandResult { stdout }
+  })
+}
+
+test "--around may name a domain that isn't shown, whose violations aren't counted" with scenarios {
+  stdout = """
+    Residency in microseconds, from 1170 to 1260, in a trace from 1000 to 2000
+
+    domain  run  ret  off  (total)
+    cpu       0   90    0       90
+      core    0    0   90       90
+
+    No violations in this window
+
+    """
+  with_islands(busy_trace, () => {
+    expect zoomed("--only cpu --around phy") == CommandResult { stdout }
+  })
+}
+
+test "--only changes nothing if it names the chip's only root" with scenarios {
+  window = each("", " --from 1210 --to 1550")
+  with_islands(each(busy_trace, clear_trace), () => {
+    plain = (residency("chip trace{window}"), read_file("out.svg"))
+    write_file("out.svg", "old")
+    expect plain.0.exit_code == 0 and (zoomed("--only soc{window}"), read_file("out.svg")) == plain
+  })
+}
+
+test "--only is refused if the chip has no such domain, whatever the window" with scenarios {
+  (name, window) = (each("Radio", "rad", "run", ""), each("", " --from 5", " --around npu"))
+  with_islands(clear_trace, () => {
+    expect zoomed("--only={name}{window}") == refused(2, "the chip has no domain '{name}'")
+    expect read_file("out.svg") == "old"
+  })
+}
+
+test "a mistake in either file comes first, even in a domain that isn't shown" with scenarios {
+  options = "--only {each("radio", "Radio")}"
+  with_islands(clear_trace.replace("1100 core off", "1100 core of"), () => {
+    expect zoomed(options) == refused(1, "trace:8: the chip has no state 'of'")
+    write_file("chip", island_chip + "\n  cpu")
+    expect zoomed(options) == refused(1, "chip:13: 'cpu' is listed twice")
+    expect read_file("out.svg") == "old"
   })
 }
 
