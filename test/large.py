@@ -1,6 +1,6 @@
 #!/usr/bin/env python3
 """Runs a trace of a million changes, and checks the report and the picture against a replay.
-Then it does so for two windows that make up the trace."""
+Then it does so for two windows that make up the trace, and for one island."""
 import os
 import random
 import subprocess
@@ -112,3 +112,24 @@ assert added == residency
 options = ["--around", "core", "--nth", str(len(runs["core"])), "--margin", "0us"]
 report = subprocess.check_output(command + options, text=True)
 assert report.startswith("Residency in microseconds, from {} to {}, in".format(*runs["core"][-1]))
+
+# An island keeps its times and its violations, including those against its own parent.
+island = ["cpu", "core"]
+report = subprocess.check_output([*command, "--only", "cpu"], text=True)
+_, table, _, violations, *_ = [
+    [line.split() for line in part.splitlines()] for part in report.split("\n\n")
+]
+assert table[1:] == [
+    [domain, *map(str, residency[domain].values()), str(time - START)] for domain in island
+]
+assert [line[:3] for line in violations[1:]] == [
+    [PARENTS[domain], domain, str(len(runs[domain]))] for domain in island
+]
+assert read_picture() == (
+    {domain: residency[domain] for domain in island},
+    {domain: len(runs[domain]) for domain in island},
+)
+
+# The second root has no pairs, but the first one's violations still rule out a bare all-clear.
+report = subprocess.check_output([*command, "--only", "<r&d>"], text=True)
+assert report.endswith("\n\nNo violations in the domains shown\n")
