@@ -1,5 +1,5 @@
 // Chooses the domains that are reported and drawn.
-import ./chip { Chip, Domain, is_in_tree_order }
+import ./chip { Chip, Domain }
 
 // A chip's rows from `first` up to `end`. In tree order, an island's rows are all together.
 pub data Rows { first: Size, end: Size } where first <= end
@@ -35,7 +35,6 @@ proof fn deeper_rows_are_nested(described: Chip, top: Int, end: Int, row: Int) {
 
   claim is_within(domains, row, top) == (top <= row < end)
 
-  prove is_in_tree_order(domains, row)
   if domains[row].parent is some(parent) { deeper_rows_are_nested(described, top, end, parent) }
 }
 

@@ -80,6 +80,8 @@ fn findings(recorded: Trace, window: Interval, shown: Rows) -> Text {
       == every child in shown.first..row { is_clear(recorded, child, window) }
 
     invariant left_out >= 0
+
+    // Each violation so far is either in the table or counted as outside the window.
     invariant if violated.size == 1 and left_out == 0 {
       every child in shown.first..row {
         every time: Int { not is_violated_at(recorded, child, time) }
