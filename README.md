@@ -28,9 +28,9 @@ sensors  accel      1     20  85000..85020  85000..85020
 ```
 
 It exits with 0 once it has reported, with or without violations; 1 for a mistake in an input; 2 for
-a wrong command line, a window that the trace doesn't have, or a file that can't be read; and 3 if
-the output can't be written. If the report goes to a pipe that's closed early, it ends quietly with
-141.
+a wrong command line, a window or a domain that the inputs don't have, or a file that can't be read;
+and 3 if the output can't be written. If the report goes to a pipe that's closed early, it ends
+quietly with 141.
 
 Don't send the picture and the report to one place. It isn't refused, but `--out /dev/stdout` prints
 the report after the SVG, which spoils it, and `--out x > x` loses the report.
@@ -121,12 +121,40 @@ Violations outside this window: 1
 
 A violation that crosses an edge is cut there, with `<` if it began earlier and `>` if it goes on.
 The longest goes by its time inside the window, and the earliest wins a tie. The last line counts the
-violations, of all pairs, that have no time in the window. How the trace ends is only given if the
-window reaches that end, and a bare `No violations` becomes `No violations in this window`.
+violations, of all shown pairs, that have no time in the window. How the trace ends is only given if
+the window reaches that end, and a bare `No violations` becomes `No violations in this window`.
 
 In the picture, the window fills the strips, and tooltips give only time inside it. The axis still
 counts from the trace's start, so the label `84990 µs` is `+84990us` for the next zoom. A thin bar
 above the axis stands for the whole trace, with the window's part picked out.
+
+## Showing one island
+
+`--only DOMAIN` reports and draws just that domain and all that's nested in it, indented from there.
+For the example, `--only radio` gives:
+
+```
+Residency in microseconds, from 0 to 100000
+
+domain    run  idle  retention    off  (total)
+radio   21000     0          0  79000   100000
+  phy   56500     0          0  43500   100000
+
+Violations, where a parent slept while its child was active
+
+parent  child  count  total         first       longest
+radio   phy        1  37000  18000..55000  18000..55000
+```
+
+All that follows the residencies is about the pairs whose child is shown. That includes DOMAIN against
+its own parent, whose violations are pale bars above DOMAIN's strip. Every state keeps its column and
+its shade, and the trace starts and ends where it did. Both files are still read in full, and a
+mistake anywhere in them is refused. It goes with any window, and `--around` may name a domain that
+isn't shown.
+
+A bare `No violations` still speaks for the whole chip. If the island has nothing to list but the rest
+of the chip has, as with `--only cpu` in the example, it becomes `No violations in the domains shown`.
+In a smaller window, `No violations in this window` is only about the island.
 
 ## What's proved, and what's tested
 
@@ -155,17 +183,23 @@ Proved, about the numbers, for any window, including the whole trace:
 - A pair is found to end with the parent asleep and the child active exactly when their last lines
   leave them so and the window reaches the trace's end.
 - The text that follows the residencies is a bare `No violations` exactly when the window is the
-  whole trace and no pair has a violation, unchecked time or such an ending. Then there would be no
-  violation, whatever states filled the unknown time.
-- That text begins with `No violations in this window` exactly when a smaller window has none of
-  those. If it says no more, the rest of the trace has no violation either, though it may have
-  unchecked time or such an ending.
+  whole trace and no pair, shown or not, has a violation, unchecked time or such an ending. Then there
+  would be no violation, whatever states filled the unknown time.
+- That text is `No violations in the domains shown` exactly when the window is the whole trace, the
+  shown pairs have none of those, and another pair has one.
+- It begins with `No violations in this window` exactly when the shown pairs have none of those in a
+  smaller window. If it says no more, they have no violation in the rest of the trace either, though
+  they may have unchecked time or such an ending.
+- The island that's found for a name is exactly that domain and all that's nested in it, however
+  deeply, and there's none only if the chip lacks the name. An only root's island is the whole chip.
+  That the tables and the picture have just those rows, with the times and violations that they have
+  without `--only`, is only tested.
 - A chip's domains are in tree order: each comes after its parent, with only that parent's other
   descendants between them. Its states are in order of depth, and no two domains, or two states,
   share a name. No name begins with `[`, and no state is called `(unknown)` or `(total)`.
 - No picture is saved and no report is printed unless both inputs were read to their ends without a
-  refusal, and a window was chosen after that. A run only succeeds if the picture and the report were
-  both written, though the exit code that says so is only tested.
+  refusal, and the rows and a window were chosen after that. A run only succeeds if the picture and
+  the report were both written, though the exit code that says so is only tested.
 
 Proved, about what's worked out for the picture:
 - The shade chosen for a deeper state is no lighter, in red, green or blue, than a shallower one's.
@@ -193,13 +227,13 @@ The proofs stop short of the files at both ends. These are only tested:
 - All that's written into the SVG: the rows, blocks, shades and marks, which states are in a stack
   and for how long, the tooltips, the axis, the subtitle, the bar, the legend and the picture's size.
 
-The tests generate chips of up to eight domains and eight states, with one root or several, and
-windows of their traces. They compare the report with a model that looks at each microsecond, and
-read the SVG back to compare its shapes with a model too. They check that nothing is cut off and no
-label is covered, taking a character to be 0.6 of the font's size wide; no test renders the picture.
-The fixed styling is compared with src/golden/small.svg, and a script runs a million changes through
-the built program, whole and in windows. Other tests fill the disk, and make each call to it fail in
-turn.
+The tests generate chips of up to eight domains and eight states, with one root or several, their
+islands, and windows of their traces. They compare the report with a model that looks at each
+microsecond, and read the SVG back to compare its shapes with a model too. They check that nothing
+is cut off and no label is covered, taking a character to be 0.6 of the font's size wide; no test
+renders the picture. The fixed styling is compared with src/golden/small.svg, and a script runs a
+million changes through the built program, whole, in windows and for an island. Other tests fill the
+disk, and make each call to it fail in turn.
 
 A claim says nothing about a run that panics. Overflow and indexes are checked at run time where they
 aren't proved.
