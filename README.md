@@ -158,20 +158,31 @@ In a smaller window, `No violations in this window` is only about the island.
 
 ## What's proved, and what's tested
 
-Proved, about the numbers, for any window, including the whole trace:
+Proved, about the inputs:
 - A trace's line is accepted exactly when it's blank, or has a valid time and the chip's names, keeps
   time in order and doesn't follow `end`. It also has to be UTF-8 outside its comment, with no
-  carriage return in its middle. An accepted line is recorded as the time, domain and state that it
-  spells.
+  carriage return in its middle. An accepted line is recorded just as it's written.
 - A trace runs from its first timestamp to its last. Once its lines are accepted, it's refused only
   if that's no time at all.
-- Once `--from` and `--to` have been read, they're accepted exactly when they give a window that's in
-  the trace and isn't empty or backward, and that's the window that they choose.
-- What `--around` takes is a violation throughout, by the domain that it names. It's widened by just
-  the margin, or its own length, as far as the trace's ends. That it's the Nth, and all of it, is only
-  tested.
-- At every microsecond of the window, a domain's spans give the state on its last line at or before
-  that time, or `(unknown)` if there's no such line.
+- A chip's domains are in tree order: each comes after its parent, with only that parent's other
+  descendants between them. Its states are in order of depth, and no two domains, or two states,
+  share a name. No name begins with `[`, and no state is called `(unknown)` or `(total)`.
+- No picture is saved and no report is printed unless both files were read to their ends and
+  accepted. A run only succeeds if the picture and the report were both written.
+
+Proved, about choosing what to show:
+- `--from` and `--to` choose the window between their times. It's accepted exactly when it's in the
+  trace, and isn't empty or backward.
+- The time that `--around` picks is all in violation, by the domain that it names. It's widened by
+  just the margin, or its own length, as far as the trace's ends. That it finds the Nth violation
+  whenever there is one, and takes all of it, is only tested.
+- The island found for `--only` is exactly that domain and all that's nested in it, however deeply.
+  One is found exactly when the chip has that name. If it's the chip's only root, the island is the
+  whole chip.
+
+Proved, about the numbers, in the whole trace or any window:
+- At every microsecond, a domain is given the state on its last line at or before that time, or
+  `(unknown)` if there's no such line.
 - A domain's residency in a state is the number of microseconds that its lines put it there. Its
   times, with any `(unknown)`, add up to exactly the window's duration.
 - The violations found are exactly the window's moments when the lines put a child at depth zero and
@@ -182,46 +193,42 @@ Proved, about the numbers, for any window, including the whole trace:
   those of the two joined.
 - A pair is found to end with the parent asleep and the child active exactly when their last lines
   leave them so and the window reaches the trace's end.
-- The text that follows the residencies is a bare `No violations` exactly when the window is the
-  whole trace and no pair, shown or not, has a violation, unchecked time or such an ending. Then there
-  would be no violation, whatever states filled the unknown time.
-- That text is `No violations in the domains shown` exactly when the window is the whole trace, the
-  shown pairs have none of those, and another pair has one.
-- It begins with `No violations in this window` exactly when the shown pairs have none of those in a
-  smaller window. If it says no more, they have no violation in the rest of the trace either, though
-  they may have unchecked time or such an ending.
-- The island that's found for a name is exactly that domain and all that's nested in it, however
-  deeply, and there's none only if the chip lacks the name. An only root's island is the whole chip.
-  That the tables and the picture have just those rows, with the times and violations that they have
-  without `--only`, is only tested.
-- A chip's domains are in tree order: each comes after its parent, with only that parent's other
-  descendants between them. Its states are in order of depth, and no two domains, or two states,
-  share a name. No name begins with `[`, and no state is called `(unknown)` or `(total)`.
-- No picture is saved and no report is printed unless both inputs were read to their ends without a
-  refusal, and the rows and a window were chosen after that. A run only succeeds if the picture and
-  the report were both written, though the exit code that says so is only tested.
+
+Proved, about the all-clear. A pair is *clear* if the window gives it no violation, no unchecked time
+and no such ending:
+- The report says a bare `No violations` exactly when it covers the whole trace and every pair, shown
+  or not, is clear. Then there would be no violation, whatever states filled the unknown time.
+- It says `No violations in the domains shown` exactly when it covers the whole trace and the shown
+  pairs are clear, but another pair isn't.
+- It says `No violations in this window` exactly when it covers a smaller window and the shown pairs
+  are clear. If nothing follows that line, they have no violation in the rest of the trace either,
+  though they may have unchecked time or such an ending there. A pair that `--only` hides may have
+  violations even inside the window.
 
 Proved, about what's worked out for the picture:
 - The shade chosen for a deeper state is no lighter, in red, green or blue, than a shallower one's.
   This rests on a table of shades that's checked when the program is built. That different depths
   get different shades is only tested, for up to 100 sleep depths. Beyond 128, two may share one.
-- A strip is divided into blocks with no gap or overlap, in pixels or in time, and each begins and
-  ends at the pixel for its time. A block with several spans is at most two pixels wide, or three if
-  it's the last.
-- Each block stands for at least a column's time. A shorter span is all in one block, and so never
-  has one to itself.
-- The heights worked out for a stack add up to 28 pixels. Each is at least 3 if there are up to nine,
-  and at least 1 if there are up to 28. That the rest goes by time is only tested.
-- Every violation's pixels are marked, and at least two of them. No pixel is marked but a violation's
-  own, or those that widen it to two. A child's marks don't touch, and their counts add up to the
-  number of its violations.
-- The window's part of the bar is on the bar, and has the window's own pixels, widened to two if
-  they're fewer.
+- A strip is divided into blocks, each a span or a stack, with no gap or overlap in pixels or in time.
+  Each begins and ends at the pixel for its time. A stack is at most two pixels wide, or three at the
+  strip's end.
+- Each block stands for at least a column's time. A shorter span is all in one stack, and so never
+  fills a column alone.
+- The heights in a stack add up to 28 pixels. Each state gets at least 3 if there are up to nine, and
+  at least 1 if there are up to 28. That the rest goes by time is only tested.
+- A child's marks cover all of its violations, each with at least two columns. They cover no other
+  column, except to widen a violation to two. They don't touch each other, and their counts add up to
+  the number of its violations. Two children's marks can still cover each other on their parent.
+- The thin bar above the axis picks out just the window's part of the trace, widened to two pixels if
+  it's narrower. That part never sticks out of the bar.
 
-The proofs stop short of the files at both ends. These are only tested:
-- Reading the command line's times and lengths, and refusing options that don't go together.
+The proofs stop short of the command line and the files. These are only tested:
+- Reading the options, passing each one on, and refusing those that don't go together.
+- Stopping, with no picture and no report, for a window or a domain that the inputs don't have.
 - Reading the chip file's names, depths and indentation, and refusing its mistakes.
 - Splitting the trace file into lines and passing each one on, the messages and the exit codes.
+- That the report and the picture use the window and the island that were chosen, and that a shown
+  domain has the same times and violations in them as without `--only`.
 - Printing the tables and the lines on how the trace ends, including each pair's count, total, first
   and longest violation, the `<` and `>`, and the number of violations outside the window.
 - All that's written into the SVG: the rows, blocks, shades and marks, which states are in a stack
@@ -235,5 +242,5 @@ renders the picture. The fixed styling is compared with src/golden/small.svg, an
 million changes through the built program, whole, in windows and for an island. Other tests fill the
 disk, and make each call to it fail in turn.
 
-A claim says nothing about a run that panics. Overflow and indexes are checked at run time where they
-aren't proved.
+The proofs say nothing about a run that crashes. Overflow and indexes are checked at run time where
+they aren't proved.
