@@ -818,6 +818,98 @@ test "a clear island gets no bare all-clear unless the rest of the chip is clear
   })
 }
 
+// The phy's violation is 1200..1230, and the core's is 1500..1510. The trace ends with the radio
+// asleep and the phy active.
+const two_island_trace = """
+  1000 soc run
+  1000 cpu run
+  1000 core run
+  1000 radio run
+  1000 phy run
+  1200 radio off
+  1230 phy off
+  1300 core off
+  1320 cpu ret
+  1500 core run
+  1510 core off
+  2000 phy run
+  """
+
+fn expect_cpu_report(trace_file: Str, window: Str, stdout: Str) {
+  with_radio(trace_file, () => {
+    write_file("chip", radio_chip.replace("  cpu\n", "  cpu\n    core\n"))
+    expect zoomed("--only cpu{window}") == CommandResult { stdout }
+  })
+}
+
+test "a window around a hidden violation is only clear in the domains shown" with scenarios {
+  stdout = """
+    Residency in microseconds, from 1170 to 1260, in a trace from 1000 to 2000
+
+    domain  run  ret  off  (total)
+    cpu      90    0    0       90
+      core   90    0    0       90
+
+    No violations in the domains shown, in this window
+
+    Violations outside this window: 1
+
+    """
+  expect_cpu_report(two_island_trace, " --around phy", stdout)
+}
+
+test "a hidden violation outside a window doesn't change its all-clear" with scenarios {
+  stdout = """
+    Residency in microseconds, from 1230 to 1500, in a trace from 1000 to 2000
+
+    domain  run  ret  off  (total)
+    cpu      90  180    0      270
+      core   70    0  200      270
+
+    No violations in this window
+
+    Violations outside this window: 1
+
+    """
+  expect_cpu_report(two_island_trace, " --from 1230 --to 1500", stdout)
+}
+
+test "a window with a hidden pair's ending is only clear in the domains shown" with scenarios {
+  stdout = """
+    Residency in microseconds, from 1600 to 2000, in a trace from 1000 to 2000
+
+    domain  run  ret  off  (total)
+    cpu       0  400    0      400
+      core    0    0  400      400
+
+    No violations in the domains shown, in this window
+
+    Violations outside this window: 1
+
+    """
+  expect_cpu_report(two_island_trace, " --from 1600", stdout)
+}
+
+test "an island's unchecked time doesn't pass for all that's wrong with the chip" with scenarios {
+  stdout = """
+    Residency in microseconds, from 0 to 100
+
+    domain  run  ret  off  (unknown)  (total)
+    cpu       0    0  100          0      100
+      core    0    0   50         50      100
+
+    No violations in the domains shown, in the time that could be checked
+
+    Unchecked, where an unknown state could hide a violation
+
+    parent  child  total
+    cpu     core      50
+
+    """
+  trace_file = "0 soc run\n0 cpu off\n0 radio off\n0 phy run\n50 core off\n80 phy off\n100 end\n"
+  expect_cpu_report(trace_file, "", stdout)
+}
+
 // The model below is written from the spec. It looks at one microsecond at a time.
 fn model_time_in(sample: Sample, row: Int, state: Size?) -> Int {
   var count = 0
