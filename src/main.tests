@@ -1018,11 +1018,29 @@ fn model_outside_lines(sample: Sample) -> List<Text> {
   if count == 0 { [] } else { ["", "Violations outside this window: {count}"] }
 }
 
-fn model_all_clear(sample: Sample) -> Text {
-  if not sample.is_whole() { return "No violations in this window" }
-  all = Sample { ..sample, only: none }
-  listed = model_violation_lines(all) + model_unchecked_lines(all) + model_ending_lines(all)
-  if listed.is_empty() { "No violations" } else { "No violations in the domains shown" }
+// Whether a pair that isn't shown has a violation, unchecked time or such an ending in the window.
+fn model_hides_something(sample: Sample) -> Bool {
+  for row in 0..sample.domains.size {
+    if sample.is_shown(row) { continue }
+    if sample.to == sample.end and sample.is_violated_at(row, sample.end) { return true }
+    for moment in sample.from..sample.to {
+      if sample.is_violated_at(row, moment) or sample.is_unchecked_at(row, moment) { return true }
+    }
+  }
+
+  false
+}
+
+fn model_all_clear(sample: Sample, has_doubts: Bool) -> Text {
+  var limits = List<Text>()
+  if model_hides_something(sample) { limits.push(" in the domains shown") }
+  if has_doubts {
+    limits.push(" in the time that could be checked")
+  } else if not sample.is_whole() {
+    limits.push(" in this window")
+  }
+
+  "No violations" + limits.join(",")
 }
 
 fn model_report(sample: Sample) -> List<Text> {
@@ -1049,13 +1067,7 @@ fn model_report(sample: Sample) -> List<Text> {
   doubts = model_unchecked_lines(sample) + model_ending_lines(sample)
   if violated.is_empty() {
     expected.push("")
-    expected.push(
-      if doubts.is_empty() {
-        model_all_clear(sample)
-      } else {
-        "No violations in the time that could be checked"
-      }
-    )
+    expected.push(model_all_clear(sample, has_doubts: not doubts.is_empty()))
   }
 
   expected + violated + doubts + model_outside_lines(sample)

@@ -45,27 +45,61 @@ fn residency_table(recorded: Trace, window: Interval, shown: Rows) -> Text {
 
 // There's a line for each pair of domains, since one bug can repeat a million times in a trace.
 fn findings(recorded: Trace, window: Interval, shown: Rows) -> Text {
+  spec rows = recorded.chip.domains.size
+  spec is_whole = window == recorded.whole()
+  spec are_shown_clear = every child in shown.first..shown.end { is_clear(recorded, child, window) }
+  spec are_hidden_clear = every child in 0..rows {
+    shown.first <= child < shown.end or is_clear(recorded, child, window)
+  }
+
+  spec is_shown_violated = any child in shown.first..shown.end {
+    any time in window.from..window.to { is_violated_at(recorded, child, time) }
+  }
+
   require shown.end <= recorded.chip.domains.size
+
+  // An all-clear is true of every pair, hidden or not, unless it says that it isn't.
+  claim if result.starts_with("No violations") {
+    every child in 0..rows {
+      every time in window.from..window.to {
+        if is_violated_at(recorded, child, time) {
+          not shown.has(child) and result.starts_with("No violations in the domains shown")
+        }
+      }
+    }
+  }
 
   // A bare all-clear speaks for the whole chip, whichever rows are shown.
   claim if result == "No violations\n" { rules_out_violations(recorded) }
   claim if result == "No violations\n" {
-    every child in 0..recorded.chip.domains.size { not ends_in_violation(recorded, child) }
+    every child in 0..rows { not ends_in_violation(recorded, child) }
   }
 
-  claim (result == "No violations\n")
-    == (window == recorded.whole()
-      and every child in 0..recorded.chip.domains.size { is_clear(recorded, child, window) })
+  claim (result == "No violations\n") == (is_whole and are_shown_clear and are_hidden_clear)
   claim (result == "No violations in the domains shown\n")
-    == (window == recorded.whole()
-      and (every child in shown.first..shown.end { is_clear(recorded, child, window) })
-      and any child in 0..recorded.chip.domains.size { not is_clear(recorded, child, window) })
-  claim result.starts_with("No violations in this window\n")
-    == (window != recorded.whole()
-      and every child in shown.first..shown.end { is_clear(recorded, child, window) })
+    == (is_whole and are_shown_clear and not are_hidden_clear)
 
-  // If that's all it says, those domains have no violation in the rest of the trace either.
-  claim if result == "No violations in this window\n" {
+  // Between them, these give the first line in every other case.
+  claim if is_shown_violated { result.starts_with("Violations, ") }
+  claim if are_shown_clear and not is_whole {
+    if are_hidden_clear {
+      result.starts_with("No violations in this window\n")
+    } else {
+      result.starts_with("No violations in the domains shown, in this window\n")
+    }
+  }
+
+  claim if not are_shown_clear and not is_shown_violated {
+    if are_hidden_clear {
+      result.starts_with("No violations in the time that could be checked\n")
+    } else {
+      result.starts_with("No violations in the domains shown, in the time that could be checked\n")
+    }
+  }
+
+  // If that's all it says, the shown domains have no violation in the rest of the trace either.
+  claim if result == "No violations in this window\n"
+      or result == "No violations in the domains shown, in this window\n" {
     every child in shown.first..shown.end {
       every time: Int { not is_violated_at(recorded, child, time) }
     }
