@@ -1,11 +1,7 @@
 # Notes
 
 ## Open questions about the spec
-- Should a clear island get a bare "No violations" when the rest of the chip isn't clear? The ticket
-  for `--only` asks for that line whenever there's nothing to list, but rule 8 makes it a promise
-  about the whole chip, and the ticket doesn't lift that rule. So if a pair that isn't shown has a
-  violation, unchecked time or such an ending, the line is `No violations in the domains shown`.
-  `No violations in this window` isn't under rule 8, so it goes by the shown pairs alone.
+None.
 
 ## Rules that must always hold
 1. A moment is called a violation exactly when a child is at depth zero and its parent's depth is
@@ -31,6 +27,8 @@
 13. A domain that's shown has the same times, and the same violations against its parent, as without
     `--only`.
 14. `--only` with a chip's only root gives exactly the report and picture that no `--only` does.
+15. A line that begins "No violations" is true of every pair, hidden or not, unless it says "in the
+    domains shown".
 
 ## Other rules
 - Changes at one timestamp take effect together. A domain's last one holds, and a state that lasts

@@ -152,9 +152,13 @@ its shade, and the trace starts and ends where it did. Both files are still read
 mistake anywhere in them is refused. It goes with any window, and `--around` may name a domain that
 isn't shown.
 
-A bare `No violations` still speaks for the whole chip. If the island has nothing to list but the rest
-of the chip has, as with `--only cpu` in the example, it becomes `No violations in the domains shown`.
-In a smaller window, `No violations in this window` is only about the island.
+A line that begins `No violations` still speaks for the whole chip, unless it says otherwise. If a
+hidden pair has a violation, unchecked time or such an ending in the window, as with `--only cpu` in
+the example, it's one of these:
+
+    No violations in the domains shown
+    No violations in the domains shown, in this window
+    No violations in the domains shown, in the time that could be checked
 
 ## What's proved, and what's tested
 
@@ -196,14 +200,18 @@ Proved, about the numbers, in the whole trace or any window:
 
 Proved, about the all-clear. A pair is *clear* if the window gives it no violation, no unchecked time
 and no such ending:
+- A line that begins `No violations` is never printed if a shown pair has a violation in the window.
+  If a hidden pair has one, the line says `in the domains shown`.
 - The report says a bare `No violations` exactly when it covers the whole trace and every pair, shown
   or not, is clear. Then there would be no violation, whatever states filled the unknown time.
 - It says `No violations in the domains shown` exactly when it covers the whole trace and the shown
   pairs are clear, but another pair isn't.
-- It says `No violations in this window` exactly when it covers a smaller window and the shown pairs
-  are clear. If nothing follows that line, they have no violation in the rest of the trace either,
-  though they may have unchecked time or such an ending there. A pair that `--only` hides may have
-  violations even inside the window.
+- It says `No violations in this window` exactly when it covers a smaller window and every pair is
+  clear, and `No violations in the domains shown, in this window` if just the shown pairs are. If
+  nothing follows either line, the shown pairs have no violation in the rest of the trace either,
+  though they may have unchecked time or such an ending there.
+- It says `in the time that could be checked` exactly when the shown pairs have no violation but
+  aren't all clear. That line says `in the domains shown` exactly when a hidden pair isn't clear.
 
 Proved, about what's worked out for the picture:
 - The shade chosen for a deeper state is no lighter, in red, green or blue, than a shallower one's.

@@ -768,7 +768,7 @@ test "--around may name a domain that isn't shown, whose violations aren't count
     cpu       0   90    0       90
       core    0    0   90       90
 
-    No violations in this window
+    No violations in the domains shown, in this window
 
     """
   with_islands(busy_trace, () => {

@@ -114,6 +114,9 @@ fn findings(recorded: Trace, window: Interval, shown: Rows) -> Text {
       == every child in shown.first..row { is_clear(recorded, child, window) }
 
     invariant left_out >= 0
+    invariant (violated.size > 1) == any child in shown.first..row {
+      any time in window.from..window.to { is_violated_at(recorded, child, time) }
+    }
 
     // Each violation so far is either in the table or counted as outside the window.
     invariant if violated.size == 1 and left_out == 0 {
@@ -150,26 +153,33 @@ fn findings(recorded: Trace, window: Interval, shown: Rows) -> Text {
     "Violations, where a parent slept while its child was active\n\n"
       + format_table(violated, name_columns: 2)
       + doubts
-  } else if doubts.is_empty() {
-    if window != recorded.whole() {
-      "No violations in this window\n"
-    } else if is_rest_clear(recorded, shown) {
-      "No violations\n"
-    } else {
-      "No violations in the domains shown\n"
-    }
   } else {
-    "No violations in the time that could be checked\n" + doubts
+    all_clear(is_rest_clear(recorded, window, shown), doubts.is_empty(), window == recorded.whole())
+      + doubts
   }
 
   if left_out > 0 { inside + "\nViolations outside this window: {left_out}\n" } else { inside }
 }
 
-// Whether the whole trace has nothing to list for the rows that aren't shown.
-fn is_rest_clear(recorded: Trace, shown: Rows) -> Bool {
+// The line that says how far the absence of violations goes.
+table all_clear(hides_nothing: Bool, is_sure: Bool, is_whole: Bool) -> Str {
+  true  | true  | true  => "No violations\n"
+  true  | true  | false => "No violations in this window\n"
+  true  | false | _     => "No violations in the time that could be checked\n"
+  false | true  | true  => "No violations in the domains shown\n"
+  false | true  | false => "No violations in the domains shown, in this window\n"
+  false | false | _     => "No violations in the domains shown, in the time that could be checked\n"
+}
+
+// Whether the window has nothing to list for the rows that aren't shown.
+fn is_rest_clear(recorded: Trace, window: Interval, shown: Rows) -> Bool {
+  claim result == every child in 0..recorded.chip.domains.size {
+    shown.first <= child < shown.end or is_clear(recorded, child, window)
+  }
+
   for row in 0..recorded.chip.domains.size {
     if shown.has(row) { continue }
-    if violations.of_child(recorded, row, recorded.whole()) != Findings {} { return false }
+    if violations.of_child(recorded, row, window) != Findings {} { return false }
   }
 
   true
