@@ -220,6 +220,16 @@ test "a state called (total), or a mistyped section, is refused with its line" w
   })
 }
 
+test "a chip whose depths are counted from 1 is refused" with scenarios {
+  with_tool(() => {
+    write_file("c.chip", "[states]\nrun 1\nret 2\noff 3\n[domains]\nsoc\n  cpu\n")
+    write_file("t.trace", "0 soc off\n0 cpu run\n100 end\n")
+    expect residency("c.chip t.trace")
+      == refused(1, "c.chip: it lists no state at depth 0, which means active")
+    expect read_file("out.svg") is none
+  })
+}
+
 test "it saves the picture" with scenarios {
   with_tool(() => {
     expect residency().exit_code == 0
