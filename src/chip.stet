@@ -146,6 +146,12 @@ fn Parser.add_line(edit self, line: Str, line_number: Int) {
 
 pub fn parse(file: [u8]) -> Chip {
   claim if succeeds { result.states.size > 0 and result.domains.size > 0 }
+
+  // With no active state, no trace could have a violation.
+  claim if succeeds {
+    any state in result.states { state.depth == 0 }
+  }
+
   claim if succeeds {
     every at in 1..result.states.size { result.states[at - 1].depth <= result.states[at].depth }
   }

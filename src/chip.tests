@@ -103,6 +103,23 @@ test "each mistake is refused with its line" {
   expect refusal("[states]\non 0") == "0: it lists no domains"
 }
 
+type Shallow = Int where 0 <= it <= 3
+
+// That includes chips with no sleep state, and with no nesting.
+test "a chip is accepted exactly when one of its states is active" (
+  first: Shallow,
+  others: List<Shallow>,
+) {
+  depths = [first] + others
+  states = List.filled_by(depths.size, at => "s{at} {depths[at]}\n").join("")
+  expect refusal("[states]\n{states}[domains]\nsoc\n{each("", "pmic", "  cpu")}")
+    == if depths.has(0) {
+      "accepted"
+    } else {
+      "0: it lists no state at depth 0, which means active"
+    }
+}
+
 test "a character that takes up no room doesn't indent a domain" {
   expect refusal("[states]\non 0\n[domains]\nsoc\n{each("\r", "\u{c}")}radio")
     == "5: 'radio' is indented with something other than spaces and tabs"
