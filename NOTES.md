@@ -40,7 +40,8 @@ None.
   names a domain or a state that the chip lacks. Refused input leaves the picture's file untouched.
 - In either file, a carriage return in the middle of a line is refused, even in a comment. One at
   either end of a trace's line is ignored.
-- A chip needs a state and a domain, and may have several roots. Siblings keep the file's order.
+- A chip needs a domain, but no sleep state and no nesting. It may have several roots. Siblings keep
+  the file's order.
 - Domains are indented with spaces and tabs only, and a tab never matches any number of spaces.
 - A name is case-sensitive and printable, and can't be listed twice. Any domain may use any state.
 - States are listed from the shallowest to the deepest, and those of equal depth share a shade.

@@ -38,7 +38,7 @@ the report after the SVG, which spoils it, and `--out x > x` loses the report.
 ## The inputs
 
 The chip file gives each state's depth, where zero means active, and nests the domains by indenting
-them:
+them. A chip with no state at depth 0 is refused, since no trace of it could have a violation.
 
     [states]
     run 0
@@ -170,7 +170,8 @@ Proved, about the inputs:
   if that's no time at all.
 - A chip's domains are in tree order: each comes after its parent, with only that parent's other
   descendants between them. Its states are in order of depth, and no two domains, or two states,
-  share a name. No name begins with `[`, and no state is called `(unknown)` or `(total)`.
+  share a name. No name begins with `[`, and no state is called `(unknown)` or `(total)`. At least
+  one state is at depth 0.
 - No picture is saved and no report is printed unless both files were read to their ends and
   accepted. A run only succeeds if the picture and the report were both written.
 

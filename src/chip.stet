@@ -172,5 +172,9 @@ pub fn parse(file: [u8]) -> Chip {
   }
 
   chip.states.sort_by_int(state => state.depth)
+  if chip.states[0].depth > 0 {
+    fail Mistake { line_number: none, message: "it lists no state at depth 0, which means active" }
+  }
+
   chip
 }

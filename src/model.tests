@@ -66,6 +66,10 @@ pub fn Draft.sample(self, delays: [Int]) -> Sample {
     states.push(State { name: state_names[at], depth: depths[choice] })
   }
 
+  // A chip needs an active state.
+  shallowest = states.find_min_by(state => state.depth) else panic("there's a state")
+  states[shallowest].depth = 0
+
   start = Int(@start)
   var lines = List<Line>(), time = start
   for row, choice in @opening_states[..domains.size] {
