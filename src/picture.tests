@@ -155,6 +155,33 @@ test "only a thin mark gets a pointer" {
   expect not whole_svg(read_trace("0 gpu on\n500 soc off\n1000 end")).contains("<polygon")
 }
 
+// Each of the first two rows' warnings, with its columns and its tooltip.
+fn warnings_of(text: Str) -> Text {
+  drawn(text)[..2]
+    .flat_map(row => row.shapes.filter(shape => is_warning(shape)))
+    .map(shape => "{shape.x}+{shape.width} {shape.fill} {shape.text}")
+    .join("\n")
+    .replace(" \n", "\n")
+}
+
+test "brief, regular violations have bars that give their total time, and no stripes" {
+  var text = "0 soc off\n0 cpu off\n"
+  for second in 1..600 { text.add("{second}000000 cpu on\n{second}000001 cpu off\n") }
+  tip = "599 violations for 599 µs in 1000000..599000001 µs: soc asleep, cpu active"
+  expect warnings_of(text + "600000000 end") == "1+999 #f03214 {tip}\n1+999 #f48f8a {tip}"
+}
+
+test "of a mark that a long violation shares with brief ones, only its part is striped" {
+  var text = "0 soc off\n0 cpu off\n"
+  for at in 100..110 { text.add("{at}00 cpu on\n{at}01 cpu off\n") }
+  tip = "11 violations for 30010 µs in 10000..41000 µs: soc asleep, cpu active"
+  expect warnings_of(text + "11000 cpu on\n41000 cpu off\n100000 end") == """
+    110+300 url(#stripes)
+    100+310 #f03214 {tip}
+    100+310 #f48f8a {tip}
+    """
+}
+
 table Sample | shade: Str {
   on         | active
   nap        | napping
