@@ -626,7 +626,18 @@ test "a span shorter than a column's time never fills a column, and is in one st
   }
 }
 
-data Warning { left: Int, width: Int, tip: Text }
+// `is_striped` has an item for each of its columns.
+data Warning { left: Int, width: Int, tip: Text, is_striped: List<Bool> }
+
+// Whether some violations take at least half of a column's time. In thousandths of a microsecond,
+// a column lasts the window's duration.
+fn take_half(sample: model.Sample, found: [(Int, Int)], column: Int) -> Bool {
+  duration = sample.to - sample.from
+  start = sample.from * 1000 + column * duration
+  taken =
+    found.sum(((from, to)) => max(min(to * 1000, start + duration) - max(from * 1000, start), 0))
+  2 * taken >= duration
+}
 
 // Colors each violation's columns, at least two of them, and makes a warning of each colored run.
 fn model_warnings(sample: model.Sample, child: Int) -> List<Warning> {
@@ -641,10 +652,18 @@ fn model_warnings(sample: model.Sample, child: Int) -> List<Warning> {
   for run in is_colored.chunks_by(colored => colored) {
     if run[0] {
       inside = found.filter(((from, _)) => left <= place(sample, from) < left + run.size)
-      count = if inside.size == 1 { "1 violation" } else { "{inside.size} violations" }
+      total = inside.sum(((from, to)) => to - from)
+      count = if inside.size == 1 {
+        "1 violation"
+      } else {
+        "{inside.size} violations for {total} µs"
+      }
+
       names = "{sample.domains[parent].name} asleep, {sample.domains[child].name} active"
       tip = "{count} in {inside[0].0}..{inside[inside.size - 1].1} µs: {names}"
-      warnings.push(Warning { left, width: run.size, tip })
+      is_striped =
+        List.filled_by(run.size, at => inside.size == 1 or take_half(sample, inside, left + at))
+      warnings.push(Warning { left, width: run.size, tip, is_striped })
     }
 
     left += run.size
@@ -655,6 +674,19 @@ fn model_warnings(sample: model.Sample, child: Int) -> List<Warning> {
 
 fn Warning.rect(self, y: Int, height: Int, fill: Str, text: Str) -> Shape {
   Shape { element: "rect", x: @left, y, width: @width, height, fill, text }
+}
+
+fn Warning.stripes(self) -> List<Shape> {
+  var rects = List<Shape>(), x = @left
+  for run in @is_striped.chunks_by(striped => striped) {
+    if run[0] {
+      rects.push(Shape { ..@rect(0, 28, "url(#stripes)", ""), x, width: run.size })
+    }
+
+    x += run.size
+  }
+
+  rects
 }
 
 fn Warning.pointer(self) -> Shape {
@@ -672,12 +704,7 @@ fn Warning.pointer(self) -> Shape {
   }
 }
 
-test "every violation is marked on top of the shades, however brief, and nothing else is" (
-  draft: Draft,
-  window: [Edge; 2],
-  only: u8,
-) {
-  sample = each_view(draft, window, only)
+fn expect_warnings(sample: model.Sample) {
   for position, group in drawing_of(sample).rows {
     row = sample.shown()[position]
     var expected =
@@ -685,7 +712,7 @@ test "every violation is marked on top of the shades, however brief, and nothing
     for child, domain in sample.domains {
       if domain.parent != row { continue }
       for warning in model_warnings(sample, child) {
-        expected.push(warning.rect(0, 28, "url(#stripes)", ""))
+        expected.append(warning.stripes())
         expected.push(warning.rect(28, 6, "#f03214", warning.tip))
         if warning.width < 6 { expected.push(warning.pointer()) }
       }
@@ -693,6 +720,45 @@ test "every violation is marked on top of the shades, however brief, and nothing
 
     expect group.shapes.count(shape => is_warning(shape)) == expected.size
     expect group.shapes.last_items(expected.size) == expected
+  }
+}
+
+test "every violation is marked on top of the shades, however brief, and nothing else is" (
+  draft: Draft,
+  window: [Edge; 2],
+  only: u8,
+) {
+  expect_warnings(each_view(draft, window, only))
+}
+
+// The parent sleeps throughout, and the child wakes and sleeps in bursts at both ends of the
+// window. Many columns are in violation for exactly half of their time, or very nearly.
+test "a shared mark is striped just where its violations take half of a column's time" (
+  opening: Burst,
+  closing: Burst,
+) {
+  for duration in [600, 999, 1000, 1001, 1500, 2000, 8000, 10_007, 999_999] {
+    head = opening.map(eighths => max(eighths * duration / 8000, 1))
+    tail = closing.map(eighths => max(eighths * duration / 8000, 1))
+    var lines: List<model.Line> = [model.Line { time: 0, row: 0, state: 1 }], time = 7
+    for at, length in head + [duration - head.sum() - tail.sum()] + tail {
+      lines.push(model.Line { time, row: 1, state: at % 2 })
+      time += length
+    }
+
+    expect_warnings(model.Sample {
+      domains: [
+        model.Domain { name: "soc", parent: none, level: 0 },
+        model.Domain { name: "cpu", parent: 0, level: 1 },
+      ],
+      states: [model.State { name: "on", depth: 0 }, model.State { name: "off", depth: 1 }],
+      lines,
+      start: 0,
+      end: time + 7,
+      from: 7,
+      to: time,
+      has_end_line: true,
+    })
   }
 }
 
