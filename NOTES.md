@@ -29,6 +29,7 @@ None.
 14. `--only` with a chip's only root gives exactly the report and picture that no `--only` does.
 15. A line that begins "No violations" is true of every pair, hidden or not, unless it says "in the
     domains shown".
+16. A child's marks account for all of its time in violation.
 
 ## Other rules
 - Changes at one timestamp take effect together. A domain's last one holds, and a state that lasts
@@ -57,7 +58,8 @@ None.
   the trace's end from the one before, and that span's tooltips then give its parts. A span shorter
   than a column's time is never divided.
 - Unknown time counts as one of a stack's states.
-- Violations that would touch in the picture share one mark, whose tooltip counts them.
+- Stripes stay within their mark's bars, which end at the last whole column. So the column in which a
+  mark's last violation ends may have no stripes, even if that takes most of its time.
 - The picture grows to fit its names, however long they are.
 - A malformed option is refused before any file is read. A window is only compared with the chip and
   the trace once both have been read, so a mistake in either exits with 1 even if the window is wrong.

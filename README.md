@@ -88,6 +88,11 @@ of an unknown parent, can still get a bare `No violations`, though a hang could 
 A violation puts red stripes and a red bar on the parent, and a paler bar on the child. A triangle
 points out a very thin one.
 
+A child's violations that would touch share one mark, whose tooltips give their count and their total
+time, as in `599 violations for 599 µs in 1000000..599000001 µs: soc asleep, cpu active`. Its bars
+cover them all, but it's only striped in the columns where they take at least half of the time. A
+column is exactly a thousandth of the window.
+
 A strip is 1,000 columns wide and 28 pixels tall. Where spans are too brief to draw side by side,
 their states are stacked, and a span that's shorter than a column's time is stacked with the time
 around it. In a stack of up to nine states, each gets 3 pixels, and the rest are shared out by time.
@@ -226,8 +231,9 @@ Proved, about what's worked out for the picture:
 - The heights in a stack add up to 28 pixels. Each state gets at least 3 if there are up to nine, and
   at least 1 if there are up to 28. That the rest goes by time is only tested.
 - A child's marks cover all of its violations, each with at least two columns. They cover no other
-  column, except to widen a violation to two. They don't touch each other, and their counts add up to
-  the number of its violations. Two children's marks can still cover each other on their parent.
+  column, except to widen a violation to two. They don't touch each other, their counts add up to the
+  number of its violations, and their times to its time in violation. Which of a mark's columns are
+  striped is only tested. Two children's marks can still cover each other on their parent.
 - The thin bar above the axis picks out just the window's part of the trace, widened to two pixels if
   it's narrower. That part never sticks out of the bar.
 

@@ -206,9 +206,19 @@ pub fn band_heights(times: [Int]) -> List<Int> {
   heights
 }
 
-// A warning mark, for `count` violations that are too close together to draw apart. It may reach
-// just past the strip's right edge.
-pub data Mark { left: Int, right: Int, during: Interval, count: Int }
+// Columns `left` up to `right` are striped.
+pub data Stripe { left: Int, right: Int }
+
+// A warning mark, for `count` violations that are too close together to draw apart, and that last
+// `time` in all. It may reach just past the strip's right edge.
+pub data Mark {
+  left: Int,
+  right: Int,
+  during: Interval,
+  count: Int,
+  time: Int,
+  stripes: List<Stripe> = [],
+}
 
 // Whether a violation may color a column: one of its own, or one that widens it to two.
 pub spec fn may_color(scale: Scale, violation: Interval, column: Int) -> Bool {
@@ -241,6 +251,9 @@ pub fn Scale.marks(self, violations: [Interval]) -> List<Mark> {
   claim every at in 1..result.size { result[at - 1].right < result[at].left }
   claim result.sum(mark => mark.count) == violations.size
 
+  // They account for all of the time in violation.
+  claim result.sum(mark => mark.time) == violations.sum(violation => violation.to - violation.from)
+
   var marks = List<Mark>()
   for at, during in violations {
     invariant if marks.last() is some(last) {
@@ -259,12 +272,48 @@ pub fn Scale.marks(self, violations: [Interval]) -> List<Mark> {
       last.right = max(last.right, right)
       last.during.to = during.to
       last.count += 1
+      last.time += during.length()
     } else {
-      marks.push(Mark { left, right, during, count: 1 })
+      marks.push(Mark { left, right, during, count: 1, time: during.length() })
     }
   }
 
+  for edit mark in marks { mark.stripes = @stripes(mark, violations) }
   marks
+}
+
+// Whether violations, which are in order, take at least half of a column's time. A column needn't
+// begin on a microsecond, so this counts in thousandths of one.
+fn Scale.is_half_taken(self, column: Int, violations: [Interval]) -> Bool {
+  duration = i128(@whole.length())
+  start = i128(@whole.from) * strip_width + column * duration
+  end = start + duration
+  first = violations.partition_point(during => i128(during.to) * strip_width <= start)
+  last = violations.partition_point(during => i128(during.from) * strip_width < end)
+  if first == last { return false }
+
+  // Only the first and the last of them can reach out of the column.
+  before = max(start - i128(violations[first].from) * strip_width, 0)
+  after = max(i128(violations[last - 1].to) * strip_width - end, 0)
+  time = violations[first..last].sum(during => during.length())
+  taken = i128(time) * strip_width - before - after
+  2 * taken >= duration
+}
+
+// If a shared mark were striped throughout, brief violations would pass for one long one.
+fn Scale.stripes(self, mark: Mark, violations: [Interval]) -> List<Stripe> {
+  if mark.count == 1 { return [Stripe { left: mark.left, right: mark.right }] }
+  var stripes = List<Stripe>()
+  for column in mark.left..mark.right {
+    if not @is_half_taken(column, violations) { continue }
+    if edit stripes.last() is some(last) and last.right == column {
+      last.right += 1
+    } else {
+      stripes.push(Stripe { left: column, right: column + 1 })
+    }
+  }
+
+  stripes
 }
 
 // The columns that pick out a window, on a bar that stands for the whole trace.

@@ -198,9 +198,15 @@ fn Picture.warnings(self, row: Size) -> List<Html> {
   for child, domain in @recorded.chip.domains {
     if domain.parent != row { continue }
     for mark in @marks[child] {
+      for stripe in mark.stripes {
+        parts.push("""
+          <rect x="{stripe.left}" y="0" width="{stripe.right - stripe.left}" height="{strip_height}" fill="url(#stripes)" pointer-events="none"/>
+
+          """)
+      }
+
       width = mark.right - mark.left
       parts.push("""
-        <rect x="{mark.left}" y="0" width="{width}" height="{strip_height}" fill="url(#stripes)" pointer-events="none"/>
         <rect x="{mark.left}" y="{strip_height}" width="{width}" height="{bar_height}" fill="{palette.warning.css()}"><title>{@describe(mark, child)}</title></rect>
 
         """)
@@ -224,7 +230,8 @@ fn Picture.pointer(self, mark: Mark, child: Size) -> Html {
 fn Picture.describe(self, mark: Mark, child: Size) -> Text {
   domains = @recorded.chip.domains
   parent = domains[child].parent else panic("only a domain with a parent has violations")
-  "{mark.count.with_noun("violation", "violations")} in {times(mark.during)}: "
+  total = if mark.count > 1 { " for {mark.time} µs" } else { "" }
+  "{mark.count.with_noun("violation", "violations")}{total} in {times(mark.during)}: "
     + "{domains[parent].name} asleep, {domains[child].name} active"
 }
 

@@ -62,9 +62,17 @@ assert sum(endings, []) == [
 ]
 
 
+def read_bar(tip):
+    """Returns a mark's count and time. A lone violation gives just its start and its end."""
+    count, _, _, amount, *_ = tip.split()
+    if count == "1":
+        start, end = map(int, amount.split(".."))
+        return 1, end - start
+    return int(count.replace(",", "")), int(amount)
+
 
 def read_picture():
-    """Returns each row's time in each state, and its number of violations, from the tooltips."""
+    """Returns each row's time in each state, and its violations' count and time, by tooltips."""
     assert os.path.getsize("out.svg") < 2_000_000
     drawn, marked = {}, {}
     for row in ElementTree.parse("out.svg").iterfind("{*}g[@class='row']"):
@@ -74,14 +82,18 @@ def read_picture():
             state, _, amount, *_ = tip.text.split()
             if state in STATES:
                 times[state] += int(amount)
-        bars = row.iterfind("{*}rect[@y='-6']/{*}title")
-        marked[name] = sum(int(tip.text.split()[0].replace(",", "")) for tip in bars)
+        bars = [read_bar(tip.text) for tip in row.iterfind("{*}rect[@y='-6']/{*}title")]
+        marked[name] = (sum(count for count, _ in bars), sum(total for _, total in bars))
     return drawn, marked
+
+
+def tally(found):
+    return len(found), sum(end - start for start, end in found)
 
 
 # The picture is well-formed and stays small, and its tooltips account for every microsecond
 # and every violation.
-assert read_picture() == (residency, {domain: len(found) for domain, found in runs.items()})
+assert read_picture() == (residency, {domain: tally(found) for domain, found in runs.items()})
 
 # Two windows that meet inside a violation add up to the whole.
 cut = next(start + 1 for start, end in runs["core"][10_000:] if end - start > 1)
@@ -102,7 +114,8 @@ for option, left, right in ("--to", START, cut), ("--from", cut, time):
     assert outside == [f"Violations outside this window: {left_out}".split()]
 
     reported = {domain: dict(zip(STATES, map(int, times))) for domain, *times in table[1:]}
-    assert read_picture() == (reported, {domain: len(parts) for domain, parts in inside.items()})
+    tallies = {domain: (len(parts), sum(parts)) for domain, parts in inside.items()}
+    assert read_picture() == (reported, tallies)
     for domain, times in reported.items():
         for state, amount in times.items():
             added[domain][state] += amount
@@ -127,7 +140,7 @@ assert [line[:3] for line in violations[1:]] == [
 ]
 assert read_picture() == (
     {domain: residency[domain] for domain in island},
-    {domain: len(runs[domain]) for domain in island},
+    {domain: tally(runs[domain]) for domain in island},
 )
 
 # The second root has no pairs, but the first one's violations still rule out a bare all-clear.
