@@ -88,6 +88,25 @@ test "a lone wakeup is three pixels tall, and its tooltip gives its own start an
   expect band.height == 3 and band.width <= 2 and (band.x - from / 100_000).abs() <= 1
 }
 
+// The bands of a domain that steps down from C0 to C8, a microsecond at a time, in every `period`.
+fn stepping_down(period: Int, duration: Int) -> List<Shape> {
+  states = List.filled_by(9, depth => "C{depth} {depth}\n").join("")
+  var text = ""
+  for at in 0..duration / period {
+    for depth in 0..9 { text.add("{at * period + depth} cpu C{depth}\n") }
+  }
+
+  recorded = read_trace(text + "{duration} end", "[states]\n{states}[domains]\ncpu")
+  rows_in(whole_svg(recorded))[0].rects()
+}
+
+test "a domain that steps down through nine states is drawn mostly in the one where it stays" {
+  expect stepping_down(10_000_000, 10_000_000).map(band => band.height)
+    == List.filled(8, 1) + [20, 28]
+  deepest = stepping_down(10_000, 20_000_000).filter(band => band.fill == off)
+  expect deepest.sum(band => band.width) == 1000 and deepest.all(band => band.height == 20)
+}
+
 test "stacked states leave no gap, even if there are more of them than pixels" {
   count = each(3, 9, 10, 27, 28, 29, 60)
   var states = "[states]\n", text = ""
