@@ -168,12 +168,22 @@ pub fn Scale.blocks(self, history: Timeline) -> List<Block> {
 pub fn band_heights(times: [Int]) -> List<Int> {
   require times.size > 0, every time in times { time > 0 }
   claim result.size == times.size and result.sum() == 28
-  claim if times.size <= 9 {
+  claim if times.size <= 4 {
     every height in result { height >= 3 }
+  }
+
+  claim if times.size <= 6 {
+    every height in result { height >= 2 }
   }
 
   claim if times.size <= 28 {
     every height in result { height >= 1 }
+  }
+
+  // Brief states don't crowd out a long one. In a stack of up to 12, each state has at least its
+  // time's share of 16 pixels.
+  claim if times.size <= 12 {
+    every at, height in result { height * times.sum() >= 16 * times[at] }
   }
 
   has_room = times.size * visible_height <= strip_height

@@ -41,10 +41,19 @@ test "the longest possible trace has room for brief spans at both ends" {
   expect blocks_of([1, Int.max_value() - 9, 1]).map(shown => shown.right) == [1, 998, 1000]
 }
 
-test "up to nine states get three pixels each, and more get one" {
+test "up to four states get three pixels each, five or six get two, and more get one" {
   expect band_heights([1, 1_000_000]) == [3, 25] and band_heights([3, 8]) == [9, 19]
-  expect band_heights(List.filled(8, 1) + [1_000_000]) == List.filled(8, 3) + [4]
-  expect band_heights(List.filled(9, 1) + [1_000_000]) == List.filled(9, 1) + [19]
+  for (count, sure, rest) in [
+    (4, 3, 19),
+    (5, 2, 20),
+    (6, 2, 18),
+    (7, 1, 22),
+    (9, 1, 20),
+    (10, 1, 19),
+  ] {
+    brief = List.filled(count - 1, 1)
+    expect band_heights(brief + [1_000_000]) == List.filled(count - 1, sure) + [rest]
+  }
 }
 
 // Lengths of very different sizes put many of them near one column's width.

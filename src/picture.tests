@@ -107,8 +107,16 @@ test "a domain that steps down through nine states is drawn mostly in the one wh
   expect deepest.sum(band => band.width) == 1000 and deepest.all(band => band.height == 20)
 }
 
+// For each state in a stack of this many.
+table sure_pixels(count: Int) -> Int {
+  1..=4  => 3
+  5..=6  => 2
+  7..=28 => 1
+  else   => 0
+}
+
 test "stacked states leave no gap, even if there are more of them than pixels" {
-  count = each(3, 9, 10, 27, 28, 29, 60)
+  count = each(3, 4, 5, 6, 7, 9, 10, 27, 28, 29, 60)
   var states = "[states]\n", text = ""
   for depth in 0..count {
     states.add("s{depth} {depth}\n")
@@ -121,7 +129,7 @@ test "stacked states leave no gap, even if there are more of them than pixels" {
   var bottom = 0
   for rect in rects[..count] {
     expect rect.y == bottom
-    expect rect.height >= if count <= 9 { 3 } else if count <= 28 { 1 } else { 0 }
+    expect rect.height >= sure_pixels(count)
     bottom += rect.height
   }
 
@@ -597,10 +605,11 @@ test "a strip shows every microsecond in its place, in the legend's shade for it
         expect band.text == expected[at].tip and band.fill == expected[at].fill
         expect band.x == left and band.width == right - left and band.y == top
 
-        // There are at most nine bands. Each gets three pixels, and its share of the rest to within
-        // one more.
-        share = expected[at].time * (28 - 3 * stack.size)
-        expect band.height >= 3 and ((band.height - 3) * (to - from) - share).abs() <= to - from
+        // Each band gets its sure pixels, and its share of the rest to within one more.
+        sure = sure_pixels(stack.size)
+        share = expected[at].time * (28 - sure * stack.size)
+        expect band.height >= sure
+        expect ((band.height - sure) * (to - from) - share).abs() <= to - from
         top += band.height
       }
 
