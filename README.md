@@ -95,10 +95,10 @@ column is exactly a thousandth of the window.
 
 A strip is 1,000 columns wide and 28 pixels tall. Where spans are too brief to draw side by side,
 their states are stacked, and a span that's shorter than a column's time is stacked with the time
-around it. In a stack of up to nine states, each gets 3 pixels, and the rest are shared out by time.
-In a larger one, each gets a pixel, as far as they go. So brief states still look larger than they
-were: in a browser, hover over a span or a bar for its exact times. A state that comes once in a
-stack gives its own start and end, and one that comes again gives the stack's.
+around it. Each state is sure of 3 pixels in a stack of up to four states, 2 in one of five or six,
+and 1 in a larger one, as far as they go. The rest are shared out by time. So brief states still look
+larger than they were: in a browser, hover over a span or a bar for its exact times. A state that
+comes once in a stack gives its own start and end, and one that comes again gives the stack's.
 
 ## Zooming in
 
@@ -228,8 +228,9 @@ Proved, about what's worked out for the picture:
   strip's end.
 - Each block stands for at least a column's time. A shorter span is all in one stack, and so never
   fills a column alone.
-- The heights in a stack add up to 28 pixels. Each state gets at least 3 if there are up to nine, and
-  at least 1 if there are up to 28. That the rest goes by time is only tested.
+- The heights in a stack add up to 28 pixels. Each state gets at least 3 if there are up to four, 2
+  if there are up to six, and 1 if there are up to 28. If there are up to 12, each gets at least its
+  time's share of 16 pixels. That all the rest goes by time is only tested.
 - A child's marks cover all of its violations, each with at least two columns. They cover no other
   column, except to widen a violation to two. They don't touch each other, their counts add up to the
   number of its violations, and their times to its time in violation. Which of a mark's columns are

@@ -7,9 +7,6 @@ pub const strip_height = 28
 // A span of at least this many columns is drawn on its own, and no mark is narrower.
 const legible_width = 2
 
-// Each state in a stack is at least this tall, if they all can be.
-const visible_height = 3
-
 // The time that a strip stands for.
 pub data Scale { whole: Interval }
 
@@ -162,6 +159,35 @@ pub fn Scale.blocks(self, history: Timeline) -> List<Block> {
   blocks
 }
 
+// How tall each state in a stack is sure to be, if they all can be.
+table visible_height(states: Int) -> Int {
+  1..=4 => 3
+  5..=6 => 2
+  else  => 1
+}
+
+// Pixels that divide evenly give each state the same.
+proof fn even_parts(states: Int, each_part: Int, at: Int) {
+  require states > 0, each_part >= 0, at >= 0
+  claim at * (states * each_part) / states == at * each_part
+}
+
+// Rounding a band's edges costs it at most a pixel of its share.
+proof fn rounding_costs_a_pixel(
+  before: Int,
+  time: Int,
+  total: Int,
+  pixels: Size,
+  top: Int,
+  bottom: Int,
+) {
+  require 0 <= before, 0 < time, before + time <= total <= Int.max_value(), pixels <= 28
+  require before.mul_div(pixels, total, :half_even) == top
+  require (before + time).mul_div(pixels, total, :half_even) == bottom
+  claim top <= bottom
+  claim if pixels >= 16 { (bottom - top + 1) * total >= 16 * time }
+}
+
 // Shares out a strip's height among states that lasted these times. Each gets some pixels first, if
 // there's room, so that brief wakeups don't vanish. The edges are whole pixels, or the background
 // would show between the bands.
@@ -186,26 +212,37 @@ pub fn band_heights(times: [Int]) -> List<Int> {
     every at, height in result { height * times.sum() >= 16 * times[at] }
   }
 
-  has_room = times.size * visible_height <= strip_height
-  reserved = if has_room { times.size * visible_height } else { min(times.size, strip_height) }
+  reserved = min(times.size * visible_height(times.size), strip_height)
   total = times.sum()
   var heights = List<Int>(), top = 0, elapsed = 0
   for at, time in times {
     invariant elapsed == times[..at].sum() and heights.size == at and heights.sum() == top
     invariant elapsed.mul_div(strip_height - reserved, total, :half_even)
       == top - at * reserved / times.size
-    invariant if times.size <= 9 {
-      every height in heights { height >= 3 }
+    invariant if times.size <= 28 {
+      every height in heights { height >= visible_height(times.size) }
     }
 
-    invariant if times.size <= 28 {
-      every height in heights { height >= 1 }
+    invariant if times.size <= 12 {
+      every done, height in heights { height * total >= 16 * times[done] }
     }
 
     elapsed += time
     earned = elapsed.mul_div(strip_height - reserved, total, :half_even)
       else panic("it's a fraction of the height")
     bottom = (at + 1) * reserved / times.size + earned
+    proof even_parts(times.size, visible_height(times.size), at)
+    proof even_parts(times.size, visible_height(times.size), at + 1)
+    proof rounding_costs_a_pixel(
+      elapsed - time,
+      time,
+      total,
+      strip_height - reserved,
+      top - at * reserved / times.size,
+      earned,
+    )
+    prove if times.size <= 28 { bottom - top >= visible_height(times.size) }
+    prove if times.size <= 12 { (bottom - top) * total >= 16 * time }
     heights.push(bottom - top)
     top = bottom
   }
