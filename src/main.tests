@@ -659,6 +659,18 @@ test "the picture of an island has its strips, and a pale bar for its own parent
   })
 }
 
+test "a brief violation against a hidden parent has a triangle above the strip" with scenarios {
+  with_tool(() => {
+    write_file("chip", "[states]\nrun 0\nret 1\noff 2\n[domains]\nsoc\n  cpu\n")
+    write_file("trace", "0 soc ret\n0 cpu off\n85000 cpu run\n85020 cpu off\n100000 end\n")
+    expect zoomed("--only cpu").exit_code == 0
+    [cpu] = drawing.read(read_file("out.svg") else "").rows else panic("there's one row")
+    expect cpu.all("polygon").map(shape => "{shape.points} {shape.fill} {shape.text}").join("\n")
+      == "[(851, 0), (857, -10), (845, -10)] #f03214 "
+        + "1 violation in 85000..85020 µs: soc asleep, cpu active"
+  })
+}
+
 test "an island has its unchecked time and its ending" with scenarios {
   stdout = """
     Residency in microseconds, from 1000 to 1100
