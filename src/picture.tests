@@ -717,13 +717,13 @@ fn Warning.stripes(self) -> List<Shape> {
   rects
 }
 
-fn Warning.pointer(self) -> Shape {
+fn Warning.pointer(self, tip_y: Int, base_y: Int) -> Shape {
   x = @left + @width / 2
-  points: List<(Int, Int)> = [(x, 28), (x + 6, 38), (x - 6, 38)]
+  points: List<(Int, Int)> = [(x, tip_y), (x + 6, base_y), (x - 6, base_y)]
   Shape {
     element: "polygon",
     x: x - 6,
-    y: 28,
+    y: min(tip_y, base_y),
     width: 12,
     height: 10,
     fill: "#f03214",
@@ -737,12 +737,17 @@ fn expect_warnings(sample: model.Sample) {
     row = sample.shown()[position]
     var expected =
       model_warnings(sample, row).map(warning => warning.rect(-6, 6, "#f48f8a", warning.tip))
+    if sample.domains[row].parent is some(parent) and not sample.is_shown(parent) {
+      thin = model_warnings(sample, row).filter(warning => warning.width < 6)
+      expected.append(thin.map(warning => warning.pointer(0, -10)))
+    }
+
     for child, domain in sample.domains {
       if domain.parent != row { continue }
       for warning in model_warnings(sample, child) {
         expected.append(warning.stripes())
         expected.push(warning.rect(28, 6, "#f03214", warning.tip))
-        if warning.width < 6 { expected.push(warning.pointer()) }
+        if warning.width < 6 { expected.push(warning.pointer(28, 38)) }
       }
     }
 
@@ -757,6 +762,29 @@ test "every violation is marked on top of the shades, however brief, and nothing
   only: u8,
 ) {
   expect_warnings(each_view(draft, window, only))
+}
+
+test "one triangle points out each thin mark, whichever domains are shown" (
+  draft: Draft,
+  window: [Edge; 2],
+) {
+  all = if each(false, true) { sample_of(draft).zoomed(window) } else { sample_of(draft) }
+  for top in 0..all.domains.size {
+    shapes = drawing_of(all.with_only(top)).rows.flat_map(row => copy row.shapes)
+    thin = shapes.filter(shape => shape.fill == "#f48f8a" and shape.width < 6)
+    triangles = shapes.filter(shape => shape.element == "polygon")
+    expect triangles.map(shape => (shape.points[0].0, copy shape.text)).sorted()
+      == thin.map(bar => (bar.x + bar.width / 2, copy bar.text)).sorted()
+  }
+}
+
+test "a triangle above the first strip covers no label, right below one or at either end" {
+  at = each(0, 50_000, 99_999)
+  recorded = read_trace("0 soc off\n0 gpu off\n{at} gpu on\n{at + 1} gpu off\n100000 end")
+  rows = island.named(recorded.chip, "gpu") else panic("it's a domain")
+  shown = drawing.read(svg(recorded, recorded.whole(), rows))
+  expect shown.rows[0].all("polygon").size == 1
+  expect_everything_in_view(shown)
 }
 
 // The parent sleeps throughout, and the child wakes and sleeps in bursts at both ends of the
@@ -790,9 +818,11 @@ test "a shared mark is striped just where its violations take half of a column's
   }
 }
 
-// A row's strip and its warnings, without its label and its elbow.
+// A row's strip and its warnings, without its label, its elbow and a hidden parent's triangles.
 fn strip_of(row: Group) -> List<Shape> {
-  row.shapes.filter(shape => shape.element is not "text" | "polyline")
+  row.shapes.filter(shape => {
+    shape.element == "rect" or (shape.element == "polygon" and shape.y >= 0)
+  })
 }
 
 test "an island's strips, shades, subtitle and axis are those of the whole chip's picture" (
