@@ -51,8 +51,8 @@ None.
   time in the window.
 - The legend's two keys for violations appear together, if a domain that's shown has a violation in
   the window.
-- With `--only`, a violation against DOMAIN's own parent has just the pale bar. The stripes, the red
-  bar and the triangle belong to the parent's strip, which isn't drawn.
+- With `--only`, a violation against DOMAIN's own parent has no stripes and no red bar, since they
+  belong to the parent's strip, which isn't drawn.
 - The picture's axis counts from the trace's start. Tooltips and the report use its own timestamps.
 - A stack stands for at least a column's time. It takes what it lacks from the span after it, or at
   the trace's end from the one before, and that span's tooltips then give its parts. A span shorter

@@ -152,10 +152,10 @@ radio   phy        1  37000  18000..55000  18000..55000
 ```
 
 All that follows the residencies is about the pairs whose child is shown. That includes DOMAIN against
-its own parent, whose violations are pale bars above DOMAIN's strip. Every state keeps its column and
-its shade, and the trace starts and ends where it did. Both files are still read in full, and a
-mistake anywhere in them is refused. It goes with any window, and `--around` may name a domain that
-isn't shown.
+its own parent, whose violations are pale bars above DOMAIN's strip. A red triangle points down at a
+very thin one. Every state keeps its column and its shade, and the trace starts and ends where it did.
+Both files are still read in full, and a mistake anywhere in them is refused. It goes with any window,
+and `--around` may name a domain that isn't shown.
 
 A line that begins `No violations` still speaks for the whole chip, unless it says otherwise. If a
 hidden pair has a violation, unchecked time or such an ending in the window, as with `--only cpu` in

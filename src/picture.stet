@@ -14,6 +14,7 @@ const margin = 24
 const rows_top = 100
 const row_pitch = 46
 const bar_height = 6
+const pointer_height = 10
 const level_indent = 18
 const legend_pitch = 24
 const character_width = 8  // of the monospace font, rounded up
@@ -195,6 +196,15 @@ fn Picture.warnings(self, row: Size) -> List<Html> {
       """)
   }
 
+  // A parent that isn't shown has no strip, so its triangles point down at the child's.
+  if @recorded.chip.domains[row].parent is some(parent) and not @shown.has(parent) {
+    for mark in @marks[row] {
+      if is_thin(mark) {
+        parts.push(@pointer(mark, row, tip: 0, base: -pointer_height))
+      }
+    }
+  }
+
   for child, domain in @recorded.chip.domains {
     if domain.parent != row { continue }
     for mark in @marks[child] {
@@ -205,24 +215,26 @@ fn Picture.warnings(self, row: Size) -> List<Html> {
           """)
       }
 
-      width = mark.right - mark.left
       parts.push("""
-        <rect x="{mark.left}" y="{strip_height}" width="{width}" height="{bar_height}" fill="{palette.warning.css()}"><title>{@describe(mark, child)}</title></rect>
+        <rect x="{mark.left}" y="{strip_height}" width="{mark.right - mark.left}" height="{bar_height}" fill="{palette.warning.css()}"><title>{@describe(mark, child)}</title></rect>
 
         """)
-      if width < bar_height { parts.push(@pointer(mark, child)) }
+      if is_thin(mark) {
+        parts.push(@pointer(mark, child, tip: strip_height, base: strip_height + pointer_height))
+      }
     }
   }
 
   parts
 }
 
-// A triangle below the parent's strip, which draws the eye to a thin mark.
-fn Picture.pointer(self, mark: Mark, child: Size) -> Html {
+fn is_thin(mark: Mark) -> Bool { mark.right - mark.left < bar_height }
+
+// A triangle with its tip on the edge of a strip, which draws the eye to a thin mark.
+fn Picture.pointer(self, mark: Mark, child: Size, tip: Int, base: Int) -> Html {
   x = (mark.left + mark.right) / 2
-  base = strip_height + 10
   """
-    <polygon points="{x},{strip_height} {x + 6},{base} {x - 6},{base}" fill="{palette.warning.css()}" shape-rendering="auto"><title>{@describe(mark, child)}</title></polygon>
+    <polygon points="{x},{tip} {x + 6},{base} {x - 6},{base}" fill="{palette.warning.css()}" shape-rendering="auto"><title>{@describe(mark, child)}</title></polygon>
 
     """
 }
