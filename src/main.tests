@@ -193,6 +193,44 @@ test "a violation that the last line puts right isn't how the trace ends" with s
   expect_report("soc\n  cpu", "0 soc off\n0 cpu run\n40 cpu off\n", stdout)
 }
 
+test "violations that share a mark in the picture are each counted in the report" with scenarios {
+  stdout = """
+    Residency in microseconds, from 0 to 100000
+
+    domain    run  ret     off  (total)
+    soc         0    0  100000   100000
+      cpu   30010    0   69990   100000
+
+    Violations, where a parent slept while its child was active
+
+    parent  child  count  total         first       longest
+    soc     cpu       11  30010  10000..10001  11000..41000
+
+    """
+  var text = "0 soc off\n0 cpu off\n"
+  for at in 100..110 { text.add("{at}00 cpu run\n{at}01 cpu off\n") }
+  expect_report("soc\n  cpu", text + "11000 cpu run\n41000 cpu off\n100000 end\n", stdout)
+}
+
+test "states that share a stack in the picture have their exact times in the report"
+    with scenarios {
+  stdout = """
+    Residency in microseconds, from 0 to 10000000
+
+    domain  C0  C1  C2  C3  C4  C5  C6  C7       C8   (total)
+    cpu      1   1   1   1   1   1   1   1  9999992  10000000
+
+    No violations
+
+    """
+  with_tool(() => {
+    states = List.filled_by(9, depth => "C{depth} {depth}\n").join("")
+    write_file("chip", "[states]\n{states}[domains]\ncpu\n")
+    write_file("trace", List.filled_by(9, at => "{at} cpu C{at}\n").join("") + "10000000 end\n")
+    expect residency() == CommandResult { stdout }
+  })
+}
+
 test "bad input is named, and nothing is reported" with scenarios {
   with_tool(() => {
     write_file("typo", "0 soc on\n5 \u{1b}soc off\n")
@@ -660,10 +698,22 @@ test "the picture of an island has its strips, and a pale bar for its own parent
 }
 
 test "a brief violation against a hidden parent has a triangle above the strip" with scenarios {
+  stdout = """
+    Residency in microseconds, from 0 to 100000
+
+    domain  run  ret    off  (total)
+    cpu      20    0  99980   100000
+
+    Violations, where a parent slept while its child was active
+
+    parent  child  count  total         first       longest
+    soc     cpu        1     20  85000..85020  85000..85020
+
+    """
   with_tool(() => {
     write_file("chip", "[states]\nrun 0\nret 1\noff 2\n[domains]\nsoc\n  cpu\n")
     write_file("trace", "0 soc ret\n0 cpu off\n85000 cpu run\n85020 cpu off\n100000 end\n")
-    expect zoomed("--only cpu").exit_code == 0
+    expect zoomed("--only cpu") == CommandResult { stdout }
     [cpu] = drawing.read(read_file("out.svg") else "").rows else panic("there's one row")
     expect cpu.all("polygon").map(shape => "{shape.points} {shape.fill} {shape.text}").join("\n")
       == "[(851, 0), (857, -10), (845, -10)] #f03214 "
