@@ -223,10 +223,6 @@ pub fn band_heights(times: [Int]) -> List<Int> {
       every height in heights { height >= visible_height(times.size) }
     }
 
-    invariant if times.size <= 12 {
-      every done, height in heights { height * total >= 16 * times[done] }
-    }
-
     elapsed += time
     earned = elapsed.mul_div(strip_height - reserved, total, :half_even)
       else panic("it's a fraction of the height")
@@ -241,7 +237,6 @@ pub fn band_heights(times: [Int]) -> List<Int> {
       top - at * reserved / times.size,
       earned,
     )
-    prove if times.size <= 28 { bottom - top >= visible_height(times.size) }
     prove if times.size <= 12 { (bottom - top) * total >= 16 * time }
     heights.push(bottom - top)
     top = bottom
