@@ -6,30 +6,28 @@ None.
 ## Rules that must always hold
 1. A moment is called a violation exactly when a child is at depth zero and its parent's depth is
    above zero.
-2. Each domain's residency times, in whole microseconds, add up to exactly the window's duration.
-   The window is the whole trace unless a smaller one is chosen.
-3. Every microsecond is credited to the state that the domain was really in.
-4. Rows are in tree order, with every parent above its children.
-5. A deeper state is never shaded lighter than a shallower one.
-6. No violation with time in the window is too brief to see in the picture.
-7. A mistake in the input is refused, and never turned into a plausible report. That goes for a
-   mistake anywhere in the trace, whatever the window.
-8. A bare "No violations" means that there would be none whatever states filled the unknown time,
-   and that the trace doesn't end with a parent asleep over an active child. A window that leaves
-   out any of the trace never gets one. It speaks for the whole chip, even with `--only`.
-9. A pair's microsecond is unchecked exactly when either domain is unknown, unless the parent is
+2. A pair's microsecond is unchecked exactly when either domain is unknown, unless the parent is
    known to be active or the child is known to be asleep. It's never counted as a violation.
-10. A span shorter than a column's time never fills a column alone. A column is a thousandth of the
-    window.
-11. Every microsecond in a window has the same states, and is a violation or unchecked, exactly as in
-    the whole trace. So the times of two adjoining windows add up to those of the two joined.
-12. A window that's the whole trace gives exactly the report and picture that no window does.
-13. A domain that's shown has the same times, and the same violations against its parent, as without
-    `--only`.
-14. `--only` with a chip's only root gives exactly the report and picture that no `--only` does.
-15. A line that begins "No violations" is true of every pair, hidden or not, unless it says "in the
-    domains shown".
-16. A child's marks account for all of its time in violation.
+3. Every microsecond is credited to the state that the domain was really in, so each domain's
+   residency times, in whole microseconds, add up to exactly the window's duration. The window is the
+   whole trace unless a smaller one is chosen.
+4. A mistake anywhere in the input is refused, whatever the window, and never turned into a plausible
+   report.
+5. A line that begins "No violations" is true of every pair, hidden or not, unless it says "in the
+   domains shown". A bare one is only given for the whole trace. It means that no pair would have a
+   violation whatever states filled the unknown time, and that the trace doesn't end with a parent
+   asleep over an active child.
+6. A window changes no microsecond's states, nor whether it's a violation or unchecked. So the times
+   of two adjoining windows add up to those of the two joined, and a window that's the whole trace
+   gives exactly the report and picture that no window does.
+7. `--only` changes no shown domain's times, nor its violations against its parent. With a chip's
+   only root, it gives exactly the report and picture that no `--only` does.
+8. Rows are in tree order, with every parent above its children.
+9. A deeper state is never shaded lighter than a shallower one.
+10. A child's marks account for all of its time in violation in the window, and no violation is too
+    brief to see.
+11. A span shorter than a column's time, which is a thousandth of the window, never fills a column
+    alone.
 
 ## Other rules
 - Changes at one timestamp take effect together. A domain's last one holds, and a state that lasts
