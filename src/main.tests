@@ -4,6 +4,7 @@ import server/scenarios {
 }
 import ./drawing
 import ./model { Draft, Edge, Sample }
+import ./report_model
 import ./samples { small_chip }
 
 const small_trace = """
@@ -982,169 +983,6 @@ test "an island's unchecked time doesn't pass for all that's wrong with the chip
   expect_cpu_report(trace_file, "", stdout)
 }
 
-// The model below is written from the spec. It looks at one microsecond at a time.
-fn model_time_in(sample: Sample, row: Int, state: Size?) -> Int {
-  var count = 0
-  for moment in sample.from..sample.to {
-    if sample.state_at(row, moment) == state { count += 1 }
-  }
-
-  count
-}
-
-// Returns each run of violating microseconds in the window, as its start and its end.
-fn model_violations(sample: Sample, child: Int) -> List<(Int, Int)> {
-  var runs = List<(Int, Int)>()
-  for moment in sample.from..sample.to {
-    if not sample.is_violated_at(child, moment) { continue }
-    if runs.last() is some((_, end)) and end == moment {
-      runs[runs.size - 1].1 += 1
-    } else {
-      runs.push((moment, moment + 1))
-    }
-  }
-
-  runs
-}
-
-fn model_times(sample: Sample, child: Int, run: (Int, Int)) -> Text {
-  (from, to) = sample.violations(child).first_where(whole => whole.0 <= run.0 < whole.1)
-    else panic("a run is part of one of the whole trace's")
-  "{if from < run.0 { "<" } else { "" }}{run.0}..{run.1}{if to > run.1 { ">" } else { "" }}"
-}
-
-fn model_violation_lines(sample: Sample) -> List<Text> {
-  var expected = List<Text>()
-  for row in sample.shown() {
-    child = sample.domains[row]
-    parent = child.parent else continue
-    runs = model_violations(sample, row)
-    first = runs.first() else continue
-    var longest = first, total = 0
-    for (from, to) in runs {
-      total += to - from
-      if to - from > longest.1 - longest.0 { longest = (from, to) }
-    }
-
-    times = "{total} {model_times(sample, row, first)} {model_times(sample, row, longest)}"
-    expected.push("{sample.domains[parent].name} {child.name} {runs.size} {times}")
-  }
-
-  if expected.is_empty() { return [] }
-  headings: List<Text> = [
-    "",
-    "Violations, where a parent slept while its child was active",
-    "",
-    "parent child count total first longest",
-  ]
-  headings + expected
-}
-
-fn model_unchecked_lines(sample: Sample) -> List<Text> {
-  var expected = List<Text>()
-  for row in sample.shown() {
-    child = sample.domains[row]
-    parent = child.parent else continue
-    var total = 0
-    for moment in sample.from..sample.to {
-      if sample.is_unchecked_at(row, moment) { total += 1 }
-    }
-
-    if total > 0 {
-      expected.push("{sample.domains[parent].name} {child.name} {total}")
-    }
-  }
-
-  if expected.is_empty() { return [] }
-  headings: List<Text> = [
-    "",
-    "Unchecked, where an unknown state could hide a violation",
-    "",
-    "parent child total",
-  ]
-  headings + expected
-}
-
-fn model_ending_lines(sample: Sample) -> List<Text> {
-  if sample.to < sample.end { return [] }
-  var expected = List<Text>()
-  for row in sample.shown() {
-    child = sample.domains[row]
-    parent = child.parent else continue
-    if not sample.is_violated_at(row, sample.end) { continue }
-    if expected.is_empty() { expected.push("") }
-    expected.push(
-      "The trace ends with {sample.domains[parent].name} asleep and {child.name} active"
-    )
-  }
-
-  expected
-}
-
-fn model_outside_lines(sample: Sample) -> List<Text> {
-  var count = 0
-  for row in sample.shown() {
-    count += sample.violations(row).size - model_violations(sample, row).size
-  }
-
-  if count == 0 { [] } else { ["", "Violations outside this window: {count}"] }
-}
-
-// Whether a pair that isn't shown has a violation, unchecked time or such an ending in the window.
-fn model_hides_something(sample: Sample) -> Bool {
-  for row in 0..sample.domains.size {
-    if sample.is_shown(row) { continue }
-    if sample.to == sample.end and sample.is_violated_at(row, sample.end) { return true }
-    for moment in sample.from..sample.to {
-      if sample.is_violated_at(row, moment) or sample.is_unchecked_at(row, moment) { return true }
-    }
-  }
-
-  false
-}
-
-fn model_all_clear(sample: Sample, has_doubts: Bool) -> Text {
-  var limits = List<Text>()
-  if model_hides_something(sample) { limits.push(" in the domains shown") }
-  if has_doubts {
-    limits.push(" in the time that could be checked")
-  } else if not sample.is_whole() {
-    limits.push(" in this window")
-  }
-
-  "No violations" + limits.join(",")
-}
-
-fn model_report(sample: Sample) -> List<Text> {
-  states = sample.shallowest_first()
-  names = states.map(state => copy sample.states[state].name).join(" ")
-  context = if sample.is_whole() { "" } else { ", in a trace from {sample.start} to {sample.end}" }
-  var expected: List<Text> = [
-    "Residency in microseconds, from {sample.from} to {sample.to}{context}",
-    "",
-    if sample.has_unknown() {
-      "domain {names} (unknown) (total)"
-    } else {
-      "domain {names} (total)"
-    },
-  ]
-  for row in sample.shown() {
-    var line = "  ".repeat(sample.indent(row)) + sample.domains[row].name
-    for state in states { line.add(" {model_time_in(sample, row, state)}") }
-    if sample.has_unknown() { line.add(" {model_time_in(sample, row, none)}") }
-    expected.push("{line} {sample.to - sample.from}")
-  }
-
-  violated = model_violation_lines(sample)
-  doubts = model_unchecked_lines(sample) + model_ending_lines(sample)
-  if violated.is_empty() {
-    expected.push("")
-    expected.push(model_all_clear(sample, has_doubts: not doubts.is_empty()))
-  }
-
-  expected + violated + doubts + model_outside_lines(sample)
-}
-
 // Keeps a line's indentation, and leaves one space between its columns.
 fn without_padding(line: Str) -> Text {
   line.trim_suffix(line.trim_start()) + line.words().list().join(" ")
@@ -1157,7 +995,7 @@ test "the report matches a slow model, on any chip" (draft: Draft) with scenario
     write_file("trace", sample.trace_file())
     outcome = residency()
     expect outcome.exit_code == 0
-    expect outcome.stdout.lines().map(line => without_padding(line)) == model_report(sample)
+    expect outcome.stdout.lines().map(line => without_padding(line)) == report_model.lines(sample)
   })
 }
 
@@ -1169,7 +1007,7 @@ test "a window's report matches the slow model too" (draft: Draft, edges: [Edge;
     write_file("trace", sample.trace_file())
     outcome = residency("chip trace --from {sample.from} --to +{sample.to - sample.start}us")
     expect outcome.exit_code == 0
-    expect outcome.stdout.lines().map(line => without_padding(line)) == model_report(sample)
+    expect outcome.stdout.lines().map(line => without_padding(line)) == report_model.lines(sample)
   })
 }
 
@@ -1185,7 +1023,8 @@ test "each island's report matches the slow model, in the whole trace and in a w
       for sample in [all.with_only(top), all.with_only(top).zoomed(edges)] {
         outcome = zoomed("--only {domain.name} --from {sample.from} --to {sample.to}")
         expect outcome.exit_code == 0
-        expect outcome.stdout.lines().map(line => without_padding(line)) == model_report(sample)
+        expect outcome.stdout.lines().map(line => without_padding(line))
+          == report_model.lines(sample)
       }
     }
   })
@@ -1202,7 +1041,7 @@ test "--around gives the report and the picture of the model's window" (
     write_file("chip", sample.chip_file())
     write_file("trace", sample.trace_file())
     for row, child in sample.domains {
-      found = model_violations(sample, row)
+      found = report_model.violations(sample, row)
       if found.is_empty() { continue }
       at = Int(position) % found.size
       (start, end) = found[at]
