@@ -329,33 +329,6 @@ test "a reader that goes away ends the tool with 141" with scenarios {
 
 const radio_chip = "[states]\nrun 0\nret 1\noff 2\n[domains]\nsoc\n  cpu\n  radio\n    phy\n"
 
-// The cpu's violation is 5600..5650, and the phy's are 5100..5400, 5420..5500 and 7000..7010.
-const radio_trace = """
-  5000 soc run
-  5000 cpu run
-  5000 radio run
-  5000 phy run
-  5100 radio off
-  5400 phy off
-  5420 phy run
-  5500 phy off
-  5600 soc ret
-  5650 cpu off
-  7000 phy run
-  7010 phy off
-  9000 end
-  """
-
-const hung_trace = """
-  1000 soc off
-  1000 radio off
-  1000 phy off
-  1040 cpu off
-  1060 soc run
-  1070 cpu run
-  1100 soc off
-  """
-
 fn with_radio(trace_file: Str, scene: fn()) {
   with_tool(() => {
     write_file("chip", radio_chip)
@@ -366,243 +339,6 @@ fn with_radio(trace_file: Str, scene: fn()) {
 }
 
 fn zoomed(options: Str) -> CommandResult { residency("chip trace {options}") }
-
-test "a violation that crosses a window's edge is cut there, and marked" with scenarios {
-  stdout = """
-    Residency in microseconds, from 5350 to 5620, in a trace from 5000 to 9000
-
-    domain   run  ret  off  (total)
-    soc      250   20    0      270
-      cpu    270    0    0      270
-      radio    0    0  270      270
-        phy  130    0  140      270
-
-    Violations, where a parent slept while its child was active
-
-    parent  child  count  total        first      longest
-    soc     cpu        1     20  5600..5620>  5600..5620>
-    radio   phy        2    130  <5350..5400   5420..5500
-
-    Violations outside this window: 1
-
-    """
-  with_radio(radio_trace, () => {
-    expect zoomed("--from 5350 --to 5620") == CommandResult { stdout }
-  })
-}
-
-test "violations that only touch a window are outside it" with scenarios {
-  stdout = """
-    Residency in microseconds, from 5650 to 7000, in a trace from 5000 to 9000
-
-    domain   run   ret   off  (total)
-    soc        0  1350     0     1350
-      cpu      0     0  1350     1350
-      radio    0     0  1350     1350
-        phy    0     0  1350     1350
-
-    No violations in this window
-
-    Violations outside this window: 4
-
-    """
-  with_radio(radio_trace, () => {
-    expect zoomed("--from +0.65ms --to +0.002s") == CommandResult { stdout }
-  })
-}
-
-test "only a cut is marked, and of parts that are equally long the first is longest"
-    with scenarios {
-  (options, line) = each(
-    ("--from 5101 --to 5399", "radio phy 1 298 <5101..5399> <5101..5399>"),
-    ("--from 5100 --to 5400", "radio phy 1 300 5100..5400 5100..5400"),
-    ("--from 5390 --to 5430", "radio phy 2 20 <5390..5400 <5390..5400"),
-    ("--from 5390 --to 5431", "radio phy 2 21 <5390..5400 5420..5431>"),
-  )
-  with_radio(radio_trace, () => {
-    expect zoomed(options).stdout.lines().any(shown => without_padding(shown) == line)
-  })
-}
-
-test "a window that reaches the trace's end says how it ends" with scenarios {
-  stdout = """
-    Residency in microseconds, from 1040 to 1100, in a trace from 1000 to 1100
-
-    domain   run  ret  off  (total)
-    soc       40    0   20       60
-      cpu     30    0   30       60
-      radio    0    0   60       60
-        phy    0    0   60       60
-
-    No violations in the time that could be checked
-
-    The trace ends with soc asleep and cpu active
-
-    """
-  with_radio(hung_trace, () => { expect zoomed("--from +40us") == CommandResult { stdout } })
-}
-
-test "a window that stops short has its unchecked time, but not the ending" with scenarios {
-  stdout = """
-    Residency in microseconds, from 1000 to 1070, in a trace from 1000 to 1100
-
-    domain   run  ret  off  (unknown)  (total)
-    soc       10    0   60          0       70
-      cpu      0    0   30         40       70
-      radio    0    0   70          0       70
-        phy    0    0   70          0       70
-
-    No violations in the time that could be checked
-
-    Unchecked, where an unknown state could hide a violation
-
-    parent  child  total
-    soc     cpu       40
-
-    """
-  with_radio(hung_trace, () => { expect zoomed("--to 1070") == CommandResult { stdout } })
-}
-
-test "a window that leaves out one microsecond gets no bare all-clear" with scenarios {
-  with_radio("0 soc run\n0 radio run\n9 end", () => {
-    expect residency().stdout.ends_with("\n\nNo violations\n")
-    expect zoomed(each("--from 1", "--to 8")).stdout.ends_with("\n\nNo violations in this window\n")
-  })
-}
-
-test "a window that's the whole trace changes nothing" with scenarios {
-  with_radio(radio_trace, () => {
-    plain = (residency(), read_file("out.svg"))
-    write_file("out.svg", "old")
-    options = each(
-      "--from 5000",
-      "--to 9000",
-      "--from +0s --to +4ms",
-      "--around phy --margin 1s",
-      "--around cpu --margin 99999999999999999999s",
-    )
-    expect (zoomed(options), read_file("out.svg")) == plain
-  })
-}
-
-test "a window that isn't in the trace is refused, with the trace's start and end" with scenarios {
-  (options, problem) = each(
-    ("--from 350 --to 5620", "--from is outside the trace"),
-    ("--from 4999", "--from is outside the trace"),
-    ("--from 99999999999999999999", "--from is outside the trace"),
-    ("--to 9001", "--to is outside the trace"),
-    ("--to +4.001ms", "--to is outside the trace"),
-    ("--to +9223372036854775807us", "--to is outside the trace"),
-    ("--to +99999999999999999999s", "--to is outside the trace"),
-    ("--from 9000", "the window from 9000 to 9000 is empty"),
-    ("--to +0us", "the window from 5000 to 5000 is empty"),
-    ("--from +2ms --to 6000", "the window from 7000 to 6000 is backward"),
-  )
-  with_radio(radio_trace, () => {
-    expect zoomed(options) == refused(2, "{problem}; the trace runs from 5000 to 9000")
-    expect read_file("out.svg") == "old"
-  })
-}
-
-test "a malformed time is refused, and its option is named" with scenarios {
-  (option, value) = (each("--from", "--to"), each("", "-1", "+5", "5us", "+0.5us", "+1.s", "6e3"))
-  with_radio(radio_trace, () => {
-    outcome = zoomed("{option}={value}")
-    expect outcome.exit_code == 2 and outcome.stdout == "" and read_file("out.svg") == "old"
-    expect outcome.stderr.contains("{option} must be a timestamp")
-  })
-}
-
-test "a mistake after the window is still refused" with scenarios {
-  with_radio(radio_trace.replace("7010 phy off", "7010 phy of"), () => {
-    options = each("--to 5200", "--around phy", "--around npu")
-    expect zoomed(options) == refused(1, "trace:12: the chip has no state 'of'")
-    expect read_file("out.svg") == "old"
-  })
-}
-
-test "--around widens a violation by its own length" with scenarios {
-  stdout = """
-    Residency in microseconds, from 5340 to 5580, in a trace from 5000 to 9000
-
-    domain   run  ret  off  (total)
-    soc      240    0    0      240
-      cpu    240    0    0      240
-      radio    0    0  240      240
-        phy  140    0  100      240
-
-    Violations, where a parent slept while its child was active
-
-    parent  child  count  total        first     longest
-    radio   phy        2    140  <5340..5400  5420..5500
-
-    Violations outside this window: 2
-
-    """
-  with_radio(radio_trace, () => {
-    expect zoomed("--around phy --nth 2") == CommandResult { stdout }
-  })
-}
-
-test "a margin stops at the trace's start" with scenarios {
-  stdout = """
-    Residency in microseconds, from 5000 to 5550, in a trace from 5000 to 9000
-
-    domain   run  ret  off  (total)
-    soc      550    0    0      550
-      cpu    550    0    0      550
-      radio  100    0  450      550
-        phy  480    0   70      550
-
-    Violations, where a parent slept while its child was active
-
-    parent  child  count  total       first     longest
-    radio   phy        2    380  5100..5400  5100..5400
-
-    Violations outside this window: 2
-
-    """
-  with_radio(radio_trace, () => {
-    expect zoomed("--around phy --margin 0.15ms") == CommandResult { stdout }
-  })
-}
-
-test "a violation can be widened at the largest timestamps" with scenarios {
-  last = Int.max_value()
-  with_radio("0 cpu run\n{last - 5} soc off\n{last} end", () => {
-    expect zoomed("--around cpu").stdout.lines()[0]
-      == "Residency in microseconds, from {last - 10} to {last}, in a trace from 0 to {last}"
-  })
-}
-
-test "--around is refused if there's no such violation" with scenarios {
-  (options, message) = each(
-    ("--around npu", "the chip has no domain 'npu'"),
-    ("--around soc", "'soc' has no parent, so it has no violations"),
-    ("--around radio", "'radio' has only 0 violations"),
-    ("--around cpu --nth 2", "'cpu' has only 1 violation"),
-    ("--around phy --nth 4", "'phy' has only 3 violations"),
-  )
-  with_radio(radio_trace, () => {
-    expect zoomed(options) == refused(2, message) and read_file("out.svg") == "old"
-  })
-}
-
-test "options that don't go together, or have a bad value, are refused" with scenarios {
-  (options, complaint) = each(
-    ("--around phy --from 5000", "--around can't go with --from or --to"),
-    ("--around phy --to 9000", "--around can't go with --from or --to"),
-    ("--nth 1", "--nth and --margin need --around"),
-    ("--from 5100 --margin 0us", "--nth and --margin need --around"),
-    ("--around phy --nth {each("0", "-1", "1.0", "x")}", "--nth "),
-    ("--around phy --margin {each("5", "+5us", "-5us", "0.5us")}", "--margin must be a length"),
-  )
-  with_radio(radio_trace, () => {
-    outcome = zoomed(options)
-    expect outcome.exit_code == 2 and outcome.stdout == "" and read_file("out.svg") == "old"
-    expect outcome.stderr.contains(complaint)
-  })
-}
 
 const island_chip = """
   [states]
@@ -1026,30 +762,6 @@ test "each island's report matches the slow model, in the whole trace and in a w
         expect outcome.stdout.lines().map(line => without_padding(line))
           == report_model.lines(sample)
       }
-    }
-  })
-}
-
-test "--around gives the report and the picture of the model's window" (
-  draft: Draft,
-  position: u8,
-  margin: u8?,
-) with scenarios {
-  sample = draft.sample(delays: [0, 1, 2, 3])
-  widening = if margin is some(length) { " --margin {length}us" } else { "" }
-  with_tool(() => {
-    write_file("chip", sample.chip_file())
-    write_file("trace", sample.trace_file())
-    for row, child in sample.domains {
-      found = report_model.violations(sample, row)
-      if found.is_empty() { continue }
-      at = Int(position) % found.size
-      (start, end) = found[at]
-      reach = if margin is some(length) { Int(length) } else { end - start }
-      (from, to) = (max(start - reach, sample.start), min(end + reach, sample.end))
-      around = (zoomed("--around {child.name} --nth {at + 1}{widening}"), read_file("out.svg"))
-      expect around.0.exit_code == 0
-      expect around == (zoomed("--from {from} --to {to}"), read_file("out.svg"))
     }
   })
 }

@@ -17,6 +17,9 @@ pub const small_chip = """
     gpu
   """
 
+// A chip file with these domains, and the states run, ret and off.
+pub fn chip_with(domains: Str) -> Text { "[states]\nrun 0\nret 1\noff 2\n[domains]\n{domains}\n" }
+
 pub fn read_trace(text: Str, chip_file: Str = small_chip) -> Trace {
   var reader = Reader(chip.parse(chip_file))
   for line in text.lines() { reader.add_line(line) }
