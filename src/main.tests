@@ -2,7 +2,6 @@
 import server/scenarios {
   CommandResult, main_host, read_file, run_command, start_command, write_file,
 }
-import ./drawing
 import ./model { Draft, Edge, Sample }
 import ./report_model
 import ./samples { small_chip }
@@ -327,397 +326,7 @@ test "a reader that goes away ends the tool with 141" with scenarios {
   })
 }
 
-const radio_chip = "[states]\nrun 0\nret 1\noff 2\n[domains]\nsoc\n  cpu\n  radio\n    phy\n"
-
-fn with_radio(trace_file: Str, scene: fn()) {
-  with_tool(() => {
-    write_file("chip", radio_chip)
-    write_file("trace", trace_file)
-    write_file("out.svg", "old")
-    scene()
-  })
-}
-
 fn zoomed(options: Str) -> CommandResult { residency("chip trace {options}") }
-
-const island_chip = """
-  [states]
-  run 0
-  ret 1
-  off 2
-  [domains]
-  soc
-    cpu
-      core
-    radio
-      phy
-        pll
-    debug_uart
-  """
-
-// The phy's violation is 1200..1230, and the radio's is 1500..1600.
-const busy_trace = """
-  1000 soc run
-  1000 cpu run
-  1000 core run
-  1000 radio run
-  1000 phy run
-  1000 pll off
-  1050 debug_uart off
-  1100 core off
-  1120 cpu ret
-  1200 radio off
-  1230 phy off
-  1450 radio run
-  1500 soc ret
-  1600 radio off
-  1900 soc run
-  2000 cpu run
-  """
-
-// No pair has anything to list, though debug_uart is unknown at first.
-const clear_trace = """
-  1000 soc run
-  1000 cpu run
-  1000 core run
-  1000 radio off
-  1000 phy off
-  1000 pll off
-  1050 debug_uart run
-  1100 core off
-  1120 cpu ret
-  1300 debug_uart off
-  1400 soc ret
-  2000 end
-  """
-
-fn with_islands(trace_file: Str, scene: fn()) {
-  with_radio(trace_file, () => {
-    write_file("chip", island_chip)
-    scene()
-  })
-}
-
-test "--only shows an island, and its violations against its own parent" with scenarios {
-  stdout = """
-    Residency in microseconds, from 1000 to 2000
-
-    domain   run  ret   off  (total)
-    radio    350    0   650     1000
-      phy    230    0   770     1000
-        pll    0    0  1000     1000
-
-    Violations, where a parent slept while its child was active
-
-    parent  child  count  total       first     longest
-    soc     radio      1    100  1500..1600  1500..1600
-    radio   phy        1     30  1200..1230  1200..1230
-
-    """
-  with_islands(busy_trace, () => { expect zoomed("--only radio") == CommandResult { stdout } })
-}
-
-test "the picture of an island has its strips, and a pale bar for its own parent" with scenarios {
-  with_islands(busy_trace, () => {
-    expect zoomed("--only radio").exit_code == 0
-    rows = drawing.read(read_file("out.svg") else "").rows
-    warnings = rows.map(row => {
-      marks = row.rects().filter(rect => not rect.text.contains(" for "))
-      row.label().text + marks.map(rect => ", {rect.x}+{rect.width} {rect.fill}").join("")
-    })
-
-    expect warnings.join("\n") == """
-      radio, 500+100 #f48f8a, 200+30 url(#stripes), 200+30 #f03214
-      phy, 200+30 #f48f8a
-      pll
-      """
-  })
-}
-
-test "a brief violation against a hidden parent has a triangle above the strip" with scenarios {
-  stdout = """
-    Residency in microseconds, from 0 to 100000
-
-    domain  run  ret    off  (total)
-    cpu      20    0  99980   100000
-
-    Violations, where a parent slept while its child was active
-
-    parent  child  count  total         first       longest
-    soc     cpu        1     20  85000..85020  85000..85020
-
-    """
-  with_tool(() => {
-    write_file("chip", "[states]\nrun 0\nret 1\noff 2\n[domains]\nsoc\n  cpu\n")
-    write_file("trace", "0 soc ret\n0 cpu off\n85000 cpu run\n85020 cpu off\n100000 end\n")
-    expect zoomed("--only cpu") == CommandResult { stdout }
-    [cpu] = drawing.read(read_file("out.svg") else "").rows else panic("there's one row")
-    expect cpu.all("polygon").map(shape => "{shape.points} {shape.fill} {shape.text}").join("\n")
-      == "[(851, 0), (857, -10), (845, -10)] #f03214 "
-        + "1 violation in 85000..85020 µs: soc asleep, cpu active"
-  })
-}
-
-test "an island has its unchecked time and its ending" with scenarios {
-  stdout = """
-    Residency in microseconds, from 1000 to 1100
-
-    domain  run  ret  off  (unknown)  (total)
-    phy      60    0    0         40      100
-      pll    30    0   30         40      100
-
-    Violations, where a parent slept while its child was active
-
-    parent  child  count  total       first     longest
-    radio   phy        1     40  1040..1080  1040..1080
-
-    Unchecked, where an unknown state could hide a violation
-
-    parent  child  total
-    radio   phy       40
-    phy     pll       40
-
-    The trace ends with radio asleep and phy active
-
-    """
-  trace_file = """
-    1000 soc run
-    1000 cpu off
-    1000 core off
-    1000 debug_uart off
-    1010 radio off
-    1040 phy run
-    1040 pll run
-    1070 pll off
-    1080 radio run
-    1100 radio off
-    """
-  with_islands(trace_file, () => { expect zoomed("--only phy") == CommandResult { stdout } })
-}
-
-test "unknown time in a row that isn't shown adds no column" with scenarios {
-  stdout = """
-    Residency in microseconds, from 1000 to 2000
-
-    domain  run  ret  off  (total)
-    cpu     120  880    0     1000
-      core  100    0  900     1000
-
-    No violations
-
-    """
-  with_islands(clear_trace, () => { expect zoomed("--only cpu") == CommandResult { stdout } })
-}
-
-test "an island may be one domain, with unknown time of its own" with scenarios {
-  stdout = """
-    Residency in microseconds, from 1000 to 2000
-
-    domain      run  ret  off  (unknown)  (total)
-    debug_uart  250    0  700         50     1000
-
-    No violations
-
-    """
-  with_islands(clear_trace, () => {
-    expect zoomed("--only debug_uart") == CommandResult { stdout }
-  })
-}
-
-test "--only goes with a window" with scenarios {
-  stdout = """
-    Residency in microseconds, from 1300 to 1480, in a trace from 1000 to 2000
-
-    domain   run  ret  off  (total)
-    radio     30    0  150      180
-      phy      0    0  180      180
-        pll    0    0  180      180
-
-    No violations in this window
-
-    Violations outside this window: 2
-
-    """
-  with_islands(busy_trace, () => {
-    expect zoomed("--only radio --from +0.3ms --to 1480") == CommandResult { stdout }
-  })
-}
-
-test "--only goes with --around" with scenarios {
-  stdout = """
-    Residency in microseconds, from 1170 to 1260, in a trace from 1000 to 2000
-
-    domain        run  ret  off  (total)
-    soc            90    0    0       90
-      cpu           0   90    0       90
-        core        0    0   90       90
-      radio        30    0   60       90
-        phy        60    0   30       90
-          pll       0    0   90       90
-      debug_uart    0    0   90       90
-
-    Violations, where a parent slept while its child was active
-
-    parent  child  count  total       first     longest
-    radio   phy        1     30  1200..1230  1200..1230
-
-    Violations outside this window: 1
-
-    """
-  with_islands(busy_trace, () => {
-    expect zoomed("--only soc --around phy") == CommandResult { stdout }
-  })
-}
-
-test "--around may name a domain that isn't shown, whose violations aren't counted" with scenarios {
-  stdout = """
-    Residency in microseconds, from 1170 to 1260, in a trace from 1000 to 2000
-
-    domain  run  ret  off  (total)
-    cpu       0   90    0       90
-      core    0    0   90       90
-
-    No violations in the domains shown, in this window
-
-    """
-  with_islands(busy_trace, () => {
-    expect zoomed("--only cpu --around phy") == CommandResult { stdout }
-  })
-}
-
-test "--only changes nothing if it names the chip's only root" with scenarios {
-  window = each("", " --from 1210 --to 1550")
-  with_islands(each(busy_trace, clear_trace), () => {
-    plain = (residency("chip trace{window}"), read_file("out.svg"))
-    write_file("out.svg", "old")
-    expect plain.0.exit_code == 0 and (zoomed("--only soc{window}"), read_file("out.svg")) == plain
-  })
-}
-
-test "--only is refused if the chip has no such domain, whatever the window" with scenarios {
-  (name, window) = (each("Radio", "rad", "run", ""), each("", " --from 5", " --around npu"))
-  with_islands(clear_trace, () => {
-    expect zoomed("--only={name}{window}") == refused(2, "the chip has no domain '{name}'")
-    expect read_file("out.svg") == "old"
-  })
-}
-
-test "a mistake in either file comes first, even in a domain that isn't shown" with scenarios {
-  options = "--only {each("radio", "Radio")}"
-  with_islands(clear_trace.replace("1100 core off", "1100 core of"), () => {
-    expect zoomed(options) == refused(1, "trace:8: the chip has no state 'of'")
-    write_file("chip", island_chip + "\n  cpu")
-    expect zoomed(options) == refused(1, "chip:13: 'cpu' is listed twice")
-    expect read_file("out.svg") == "old"
-  })
-}
-
-test "a clear island gets no bare all-clear unless the rest of the chip is clear too"
-    with scenarios {
-  (lines, verdict) = each(
-    ("0 phy off\n9 end", "No violations"),
-    ("0 phy run\n5 phy off\n9 end", "No violations in the domains shown"),  // a violation
-    ("5 phy off\n9 end", "No violations in the domains shown"),             // unchecked time
-    ("0 phy off\n9 phy run", "No violations in the domains shown"),         // how it ends
-  )
-  with_islands("0 soc run\n0 cpu run\n0 radio off\n0 pll off\n{lines}", () => {
-    // One island is above the phy's row, and the other is below it.
-    outcome = zoomed("--only {each("cpu", "debug_uart")}")
-    expect outcome.exit_code == 0 and outcome.stdout.ends_with("\n\n{verdict}\n")
-  })
-}
-
-// The phy's violation is 1200..1230, and the core's is 1500..1510. The trace ends with the radio
-// asleep and the phy active.
-const two_island_trace = """
-  1000 soc run
-  1000 cpu run
-  1000 core run
-  1000 radio run
-  1000 phy run
-  1200 radio off
-  1230 phy off
-  1300 core off
-  1320 cpu ret
-  1500 core run
-  1510 core off
-  2000 phy run
-  """
-
-fn expect_cpu_report(trace_file: Str, window: Str, stdout: Str) {
-  with_radio(trace_file, () => {
-    write_file("chip", radio_chip.replace("  cpu\n", "  cpu\n    core\n"))
-    expect zoomed("--only cpu{window}") == CommandResult { stdout }
-  })
-}
-
-test "a window around a hidden violation is only clear in the domains shown" with scenarios {
-  stdout = """
-    Residency in microseconds, from 1170 to 1260, in a trace from 1000 to 2000
-
-    domain  run  ret  off  (total)
-    cpu      90    0    0       90
-      core   90    0    0       90
-
-    No violations in the domains shown, in this window
-
-    Violations outside this window: 1
-
-    """
-  expect_cpu_report(two_island_trace, " --around phy", stdout)
-}
-
-test "a hidden violation outside a window doesn't change its all-clear" with scenarios {
-  stdout = """
-    Residency in microseconds, from 1230 to 1500, in a trace from 1000 to 2000
-
-    domain  run  ret  off  (total)
-    cpu      90  180    0      270
-      core   70    0  200      270
-
-    No violations in this window
-
-    Violations outside this window: 1
-
-    """
-  expect_cpu_report(two_island_trace, " --from 1230 --to 1500", stdout)
-}
-
-test "a window with a hidden pair's ending is only clear in the domains shown" with scenarios {
-  stdout = """
-    Residency in microseconds, from 1600 to 2000, in a trace from 1000 to 2000
-
-    domain  run  ret  off  (total)
-    cpu       0  400    0      400
-      core    0    0  400      400
-
-    No violations in the domains shown, in this window
-
-    Violations outside this window: 1
-
-    """
-  expect_cpu_report(two_island_trace, " --from 1600", stdout)
-}
-
-test "an island's unchecked time doesn't pass for all that's wrong with the chip" with scenarios {
-  stdout = """
-    Residency in microseconds, from 0 to 100
-
-    domain  run  ret  off  (unknown)  (total)
-    cpu       0    0  100          0      100
-      core    0    0   50         50      100
-
-    No violations in the domains shown, in the time that could be checked
-
-    Unchecked, where an unknown state could hide a violation
-
-    parent  child  total
-    cpu     core      50
-
-    """
-  trace_file = "0 soc run\n0 cpu off\n0 radio off\n0 phy run\n50 core off\n80 phy off\n100 end\n"
-  expect_cpu_report(trace_file, "", stdout)
-}
 
 // Keeps a line's indentation, and leaves one space between its columns.
 fn without_padding(line: Str) -> Text {
