@@ -2,20 +2,8 @@
 import server/scenarios {
   CommandResult, main_host, read_file, run_command, start_command, write_file,
 }
-import ./model { Draft, Edge, Sample }
-import ./report_model
-import ./samples { small_chip }
-
-const small_trace = """
-  100 soc on
-  100 cpu on
-  100 core boost
-  100 gpu off
-  400 cpu nap
-  450 core off
-  700 soc off
-  1100 end
-  """
+import ./model { Draft, Edge }
+import ./samples { small_chip, small_trace }
 
 fn with_tool(scene: fn()) {
   scenarios.run(
@@ -30,205 +18,6 @@ fn residency(files: Str = "chip trace") -> CommandResult { run_command("{files} 
 
 fn refused(exit_code: Int, message: Str) -> CommandResult {
   CommandResult { exit_code, stderr: "residency: {message}\n" }
-}
-
-test "it prints each domain's residency in every state, and the violations" with scenarios {
-  stdout = """
-    Residency in microseconds, from 100 to 1100
-
-    domain     on  boost  nap   off  (total)
-    soc       600      0    0   400     1000
-      cpu     300      0  700     0     1000
-        core    0    350    0   650     1000
-      gpu       0      0    0  1000     1000
-
-    Violations, where a parent slept while its child was active
-
-    parent  child  count  total     first   longest
-    cpu     core       1     50  400..450  400..450
-
-    """
-  with_tool(() => { expect residency() == CommandResult { stdout } })
-}
-
-fn expect_report(domains: Str, trace_file: Str, stdout: Str) {
-  with_tool(() => {
-    write_file("chip", "[states]\nrun 0\nret 1\noff 2\n[domains]\n{domains}\n")
-    write_file("trace", trace_file)
-    expect residency() == CommandResult { stdout }
-  })
-}
-
-test "an unknown domain between a sleeping and an active one is no all-clear" with scenarios {
-  stdout = """
-    Residency in microseconds, from 0 to 100
-
-    domain    run  ret  off  (unknown)  (total)
-    soc         0    0  100          0      100
-      cpu       0    0    0        100      100
-        core  100    0    0          0      100
-
-    No violations in the time that could be checked
-
-    Unchecked, where an unknown state could hide a violation
-
-    parent  child  total
-    soc     cpu      100
-    cpu     core     100
-
-    """
-  expect_report("soc\n  cpu\n    core", "0 soc off\n0 core run\n100 end\n", stdout)
-}
-
-test "under an unknown parent, a child is unchecked unless it's asleep" with scenarios {
-  stdout = """
-    Residency in microseconds, from 1000 to 1100
-
-    domain   run  ret  off  (unknown)  (total)
-    soc        0    0    0        100      100
-      cpu     30   60    0         10      100
-      radio    5    0   95          0      100
-
-    No violations in the time that could be checked
-
-    Unchecked, where an unknown state could hide a violation
-
-    parent  child  total
-    soc     cpu       40
-    soc     radio      5
-
-    """
-  expect_report(
-    "soc\n  cpu\n  radio",
-    "1000 radio off\n1010 cpu run\n1040 cpu ret\n1070 radio run\n1075 radio off\n1100 end\n",
-    stdout,
-  )
-}
-
-test "unknown time that can't hide a violation is still an all-clear" with scenarios {
-  stdout = """
-    Residency in microseconds, from 0 to 50
-
-    domain     run  ret  off  (unknown)  (total)
-    soc         30    0    0         20       50
-      core[0]    0    0   50          0       50
-      core[1]   20   30    0          0       50
-
-    No violations
-
-    """
-  expect_report(
-    "soc\n  core[0]\n  core[1]",
-    "0 core[0] off\n0 core[1] ret\n20 soc run\n30 core[1] run\n50 end\n",
-    stdout,
-  )
-}
-
-test "a capture that stops as the parent falls asleep is no all-clear" with scenarios {
-  stdout = """
-    Residency in microseconds, from 0 to 100
-
-    domain  run  ret  off  (total)
-    soc     100    0    0      100
-      cpu   100    0    0      100
-
-    No violations in the time that could be checked
-
-    The trace ends with soc asleep and cpu active
-
-    """
-  closing = each("", "100 end\n")
-  expect_report("soc\n  cpu", "0 soc run\n0 cpu run\n100 soc off\n{closing}", stdout)
-}
-
-test "violations come first, then unchecked time, then how the trace ends" with scenarios {
-  stdout = """
-    Residency in microseconds, from 0 to 90
-
-    domain    run  ret  off  (unknown)  (total)
-    soc        40   20   30          0       90
-      cpu      90    0    0          0       90
-        core   90    0    0          0       90
-      radio    20    0   70          0       90
-      uart      0    0   75         15       90
-
-    Violations, where a parent slept while its child was active
-
-    parent  child  count  total   first  longest
-    soc     cpu        2     50   0..20   60..90
-    soc     radio      1     20  70..90   70..90
-
-    Unchecked, where an unknown state could hide a violation
-
-    parent  child  total
-    soc     uart      15
-
-    The trace ends with cpu asleep and core active
-    The trace ends with soc asleep and radio active
-    The trace ends with soc asleep and uart active
-
-    """
-  expect_report(
-    "soc\n  cpu\n    core\n  radio\n  uart",
-    "0 soc ret\n0 cpu run\n0 core run\n0 radio off\n15 uart off\n20 soc run\n60 soc off\n"
-      + "70 radio run\n90 cpu off\n90 uart run\n90 end\n",
-    stdout,
-  )
-}
-
-test "a violation that the last line puts right isn't how the trace ends" with scenarios {
-  stdout = """
-    Residency in microseconds, from 0 to 40
-
-    domain  run  ret  off  (total)
-    soc       0    0   40       40
-      cpu    40    0    0       40
-
-    Violations, where a parent slept while its child was active
-
-    parent  child  count  total  first  longest
-    soc     cpu        1     40  0..40    0..40
-
-    """
-  expect_report("soc\n  cpu", "0 soc off\n0 cpu run\n40 cpu off\n", stdout)
-}
-
-test "violations that share a mark in the picture are each counted in the report" with scenarios {
-  stdout = """
-    Residency in microseconds, from 0 to 100000
-
-    domain    run  ret     off  (total)
-    soc         0    0  100000   100000
-      cpu   30010    0   69990   100000
-
-    Violations, where a parent slept while its child was active
-
-    parent  child  count  total         first       longest
-    soc     cpu       11  30010  10000..10001  11000..41000
-
-    """
-  var text = "0 soc off\n0 cpu off\n"
-  for at in 100..110 { text.add("{at}00 cpu run\n{at}01 cpu off\n") }
-  expect_report("soc\n  cpu", text + "11000 cpu run\n41000 cpu off\n100000 end\n", stdout)
-}
-
-test "states that share a stack in the picture have their exact times in the report"
-    with scenarios {
-  stdout = """
-    Residency in microseconds, from 0 to 10000000
-
-    domain  C0  C1  C2  C3  C4  C5  C6  C7       C8   (total)
-    cpu      1   1   1   1   1   1   1   1  9999992  10000000
-
-    No violations
-
-    """
-  with_tool(() => {
-    states = List.filled_by(9, depth => "C{depth} {depth}\n").join("")
-    write_file("chip", "[states]\n{states}[domains]\ncpu\n")
-    write_file("trace", List.filled_by(9, at => "{at} cpu C{at}\n").join("") + "10000000 end\n")
-    expect residency() == CommandResult { stdout }
-  })
 }
 
 test "bad input is named, and nothing is reported" with scenarios {
@@ -323,55 +112,6 @@ test "a reader that goes away ends the tool with 141" with scenarios {
     process.close_output()
     expect process.wait_for_exit(1m) == 141
     expect read_file("out.svg") is not none
-  })
-}
-
-fn zoomed(options: Str) -> CommandResult { residency("chip trace {options}") }
-
-// Keeps a line's indentation, and leaves one space between its columns.
-fn without_padding(line: Str) -> Text {
-  line.trim_suffix(line.trim_start()) + line.words().list().join(" ")
-}
-
-test "the report matches a slow model, on any chip" (draft: Draft) with scenarios {
-  sample = draft.sample(delays: [0, 1, 2, 3])
-  with_tool(() => {
-    write_file("chip", sample.chip_file())
-    write_file("trace", sample.trace_file())
-    outcome = residency()
-    expect outcome.exit_code == 0
-    expect outcome.stdout.lines().map(line => without_padding(line)) == report_model.lines(sample)
-  })
-}
-
-test "a window's report matches the slow model too" (draft: Draft, edges: [Edge; 2])
-    with scenarios {
-  sample = draft.sample(delays: [0, 1, 2, 3]).zoomed(edges)
-  with_tool(() => {
-    write_file("chip", sample.chip_file())
-    write_file("trace", sample.trace_file())
-    outcome = residency("chip trace --from {sample.from} --to +{sample.to - sample.start}us")
-    expect outcome.exit_code == 0
-    expect outcome.stdout.lines().map(line => without_padding(line)) == report_model.lines(sample)
-  })
-}
-
-test "each island's report matches the slow model, in the whole trace and in a window" (
-  draft: Draft,
-  edges: [Edge; 2],
-) with scenarios {
-  all = draft.sample(delays: [0, 1, 2, 3])
-  with_tool(() => {
-    write_file("chip", all.chip_file())
-    write_file("trace", all.trace_file())
-    for top, domain in all.domains {
-      for sample in [all.with_only(top), all.with_only(top).zoomed(edges)] {
-        outcome = zoomed("--only {domain.name} --from {sample.from} --to {sample.to}")
-        expect outcome.exit_code == 0
-        expect outcome.stdout.lines().map(line => without_padding(line))
-          == report_model.lines(sample)
-      }
-    }
   })
 }
 

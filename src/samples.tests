@@ -17,6 +17,17 @@ pub const small_chip = """
     gpu
   """
 
+pub const small_trace = """
+  100 soc on
+  100 cpu on
+  100 core boost
+  100 gpu off
+  400 cpu nap
+  450 core off
+  700 soc off
+  1100 end
+  """
+
 // A chip file with these domains, and the states run, ret and off.
 pub fn chip_with(domains: Str) -> Text { "[states]\nrun 0\nret 1\noff 2\n[domains]\n{domains}\n" }
 
