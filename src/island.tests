@@ -2,7 +2,7 @@ import server/scenarios { write_file }
 import ./command { answer, refusal, with_inputs }
 import ./drawing
 import ./model { Draft }
-import ./samples { chip_with }
+import ./samples { chip_with, phy_trace, radio_chip }
 
 fn two_roots() -> Chip {
   chip.parse("[states]\non 0\n[domains]\nsoc\n cpu\n  core\n   fpu\n  cache\n gpu\npmic\n ldo")
@@ -311,6 +311,19 @@ test "a mistake in either file comes first, even in a domain that isn't shown" w
     write_file("chip", island_chip + "\n  cpu")
     expect refusal(1, options) == "chip:13: 'cpu' is listed twice"
   })
+}
+
+test "an island beside a violation is only clear in the domains shown" with scenarios {
+  expected = """
+    Residency in microseconds, from 1000 to 2000
+
+    domain  run  ret  off  (total)
+    cpu     600    0  400     1000
+
+    No violations in the domains shown
+
+    """
+  with_inputs(radio_chip, phy_trace, () => { expect answer("--only cpu").report == expected })
 }
 
 test "a clear island gets no bare all-clear unless the rest of the chip is clear too"

@@ -4,7 +4,7 @@ import server/scenarios {
 }
 import ./command { answer, refusal, residency, with_inputs, with_sample }
 import ./model { Draft, Edge }
-import ./samples { small_chip, small_trace }
+import ./samples { chip_with, small_chip, small_trace }
 
 test "bad input is named, and nothing is reported" with scenarios {
   with_inputs(small_chip, small_trace, () => {
@@ -32,6 +32,12 @@ test "a chip whose depths are counted from 1 is refused" with scenarios {
   chip_file = "[states]\nrun 1\nret 2\noff 3\n[domains]\nsoc\n  cpu\n"
   with_inputs(chip_file, "0 soc off\n0 cpu run\n100 end\n", () => {
     expect refusal(1) == "chip: it lists no state at depth 0, which means active"
+  })
+}
+
+test "a trace whose time goes backward is refused with its line" with scenarios {
+  with_inputs(chip_with("soc\n  cpu"), "0 soc run\n9 cpu run\n8 soc off\n20 end\n", () => {
+    expect refusal(1) == "trace:3: time goes backward, from 9 to 8"
   })
 }
 

@@ -200,6 +200,62 @@ test "states that share a stack in the picture have their exact times in the rep
   })
 }
 
+test "each root has its rows, and the states go by depth, however the files are laid out"
+    with scenarios {
+  expected = """
+    Residency in microseconds, from 10 to 110
+
+    domain  run  boost  idle  off  (total)
+    soc      35      0    65    0      100
+      cpu     0     30     0   70      100
+    pmic    100      0     0    0      100
+      ldo    40      0    60    0      100
+
+    No violations
+
+    """
+  chip_file = "# rev B\r\n[domains]\r\nsoc\r\n\tcpu\r\npmic  # a second root\r\n    ldo\r\n\r\n"
+    + "[states]\r\noff 9\r\nrun 0\r\nidle 2\r\nboost 0\r\n"
+  trace_file =
+    "# boot\r\n10 soc run\r\n10\tcpu\tboost\r\n10 pmic run\r\n10 ldo idle # trimmed\r\n\r\n"
+      + "40 cpu off\r\n45 soc idle\r\n70 ldo run\r\n110 end\r\n"
+  with_inputs(chip_file, trace_file, () => { expect answer().report == expected })
+}
+
+test "a sleep that lasts no time is no violation, and a change of state doesn't split one"
+    with scenarios {
+  expected = """
+    Residency in microseconds, from 0 to 100
+
+    domain  run  boost  ret  off  (total)
+    soc      15      0   15   70      100
+      cpu    55      5   20   20      100
+
+    Violations, where a parent slept while its child was active
+
+    parent  child  count  total   first  longest
+    soc     cpu        3     45  10..15   20..40
+
+    """
+  chip_file = "[states]\nrun 0\nboost 0\nret 1\noff 2\n[domains]\nsoc\n  cpu\n"
+  trace_file = """
+    0 soc run
+    0 cpu run
+    5 soc off
+    5 soc run
+    10 soc ret
+    15 soc run
+    20 soc ret
+    30 soc off
+    35 cpu boost
+    40 cpu off
+    60 cpu run
+    80 cpu ret
+    100 end
+    """
+  with_inputs(chip_file, trace_file, () => { expect answer().report == expected })
+}
+
 test "the report matches a slow model, on any chip" (draft: Draft) with scenarios {
   sample = draft.sample(delays: [0, 1, 2, 3])
   with_sample(sample, () => {

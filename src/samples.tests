@@ -31,6 +31,20 @@ pub const small_trace = """
 // A chip file with these domains, and the states run, ret and off.
 pub fn chip_with(domains: Str) -> Text { "[states]\nrun 0\nret 1\noff 2\n[domains]\n{domains}\n" }
 
+pub const radio_chip = chip_with("soc\n  cpu\n  radio\n    phy")
+
+// For that chip. Its only violation is the phy's, 1200..1500.
+pub const phy_trace = """
+  1000 soc run
+  1000 cpu run
+  1000 radio run
+  1000 phy run
+  1200 radio off
+  1500 phy off
+  1600 cpu off
+  2000 end
+  """
+
 pub fn read_trace(text: Str, chip_file: Str = small_chip) -> Trace {
   var reader = Reader(chip.parse(chip_file))
   for line in text.lines() { reader.add_line(line) }

@@ -3,9 +3,7 @@ import server/scenarios
 import ./command { answer, refusal, with_inputs, with_sample }
 import ./model { Draft }
 import ./report_model
-import ./samples { chip_with }
-
-const radio_chip = chip_with("soc\n  cpu\n  radio\n    phy")
+import ./samples { chip_with, phy_trace, radio_chip }
 
 // The cpu's violation is 5600..5650, and the phy's are 5100..5400, 5420..5500 and 7000..7010.
 const radio_trace = """
@@ -88,6 +86,27 @@ test "only a cut is marked, and of parts that are equally long the first is long
   )
   with_inputs(radio_chip, radio_trace, () => {
     expect answer(options).unpadded_lines().any(shown => shown == line)
+  })
+}
+
+test "a window inside one violation has it marked at both edges" with scenarios {
+  expected = """
+    Residency in microseconds, from 1201 to 1499, in a trace from 1000 to 2000
+
+    domain   run  ret  off  (total)
+    soc      298    0    0      298
+      cpu    298    0    0      298
+      radio    0    0  298      298
+        phy  298    0    0      298
+
+    Violations, where a parent slept while its child was active
+
+    parent  child  count  total         first       longest
+    radio   phy        1    298  <1201..1499>  <1201..1499>
+
+    """
+  with_inputs(radio_chip, phy_trace, () => {
+    expect answer("--from 1201 --to +0.499ms").report == expected
   })
 }
 
@@ -228,11 +247,54 @@ test "a margin stops at the trace's start" with scenarios {
   })
 }
 
+test "a margin that reaches both ends gives the whole trace's report" with scenarios {
+  expected = """
+    Residency in microseconds, from 1000 to 2000
+
+    domain    run  ret  off  (total)
+    soc      1000    0    0     1000
+      cpu     600    0  400     1000
+      radio   200    0  800     1000
+        phy   500    0  500     1000
+
+    Violations, where a parent slept while its child was active
+
+    parent  child  count  total       first     longest
+    radio   phy        1    300  1200..1500  1200..1500
+
+    """
+  with_inputs(radio_chip, phy_trace, () => {
+    expect answer("--around phy --margin 1s").report == expected
+  })
+}
+
 test "a violation can be widened at the largest timestamps" with scenarios {
   last = Int.max_value()
   with_inputs(radio_chip, "0 cpu run\n{last - 5} soc off\n{last} end", () => {
     expect answer("--around cpu").report.lines()[0]
       == "Residency in microseconds, from {last - 10} to {last}, in a trace from 0 to {last}"
+  })
+}
+
+test "a report has room for the largest timestamps" with scenarios {
+  expected = """
+    Residency in microseconds, from 9223372036854775797 to 9223372036854775807, in a trace from 0 to 9223372036854775807
+
+    domain  run  ret  off  (total)
+    soc       5    0    5       10
+      cpu    10    0    0       10
+
+    Violations, where a parent slept while its child was active
+
+    parent  child  count  total                                     first                                   longest
+    soc     cpu        1      5  9223372036854775802..9223372036854775807  9223372036854775802..9223372036854775807
+
+    The trace ends with soc asleep and cpu active
+
+    """
+  trace_file = "0 soc run\n0 cpu run\n9223372036854775802 soc off\n9223372036854775807 end\n"
+  with_inputs(chip_with("soc\n  cpu"), trace_file, () => {
+    expect answer("--around cpu").report == expected
   })
 }
 
@@ -245,6 +307,12 @@ test "--around is refused if there's no such violation" with scenarios {
     ("--around phy --nth 4", "'phy' has only 3 violations"),
   )
   with_inputs(radio_chip, radio_trace, () => { expect refusal(2, options) == message })
+}
+
+test "--nth can't go past a domain's only violation" with scenarios {
+  with_inputs(radio_chip, phy_trace, () => {
+    expect refusal(2, "--around phy --nth 2") == "'phy' has only 1 violation"
+  })
 }
 
 test "options that don't go together, or have a bad value, are refused" with scenarios {
