@@ -3,9 +3,7 @@ import unicode { Align }
 import ./island { Rows }
 import ./timeline { Interval }
 import ./trace { Trace }
-import ./violations {
-  Findings, Outside, ends_in_violation, is_clear, is_violated_at, rules_out_violations,
-}
+import ./violations { Findings, Outside, is_clear, is_violated_at, rules_out_violations }
 
 pub fn text(recorded: Trace, window: Interval, shown: Rows) -> Text {
   var heading = "Residency in microseconds, from {window.from} to {window.to}"
@@ -43,83 +41,142 @@ fn residency_table(recorded: Trace, window: Interval, shown: Rows) -> Text {
   format_table(rows, name_columns: 1)
 }
 
-// There's a line for each pair of domains, since one bug can repeat a million times in a trace.
-fn findings(recorded: Trace, window: Interval, shown: Rows) -> Text {
-  spec rows = recorded.chip.domains.size
-  spec is_whole = window == recorded.whole()
-  spec are_shown_clear = every child in shown.first..shown.end { is_clear(recorded, child, window) }
-  spec are_hidden_clear = every child in 0..rows {
+spec fn are_shown_clear(recorded: Trace, window: Interval, shown: Rows) -> Bool {
+  every child in shown.first..shown.end { is_clear(recorded, child, window) }
+}
+
+spec fn are_hidden_clear(recorded: Trace, window: Interval, shown: Rows) -> Bool {
+  every child in 0..recorded.chip.domains.size {
     shown.first <= child < shown.end or is_clear(recorded, child, window)
   }
+}
 
-  spec is_shown_violated = any child in shown.first..shown.end {
+spec fn is_shown_violated(recorded: Trace, window: Interval, shown: Rows) -> Bool {
+  any child in shown.first..shown.end {
     any time in window.from..window.to { is_violated_at(recorded, child, time) }
   }
+}
+
+// Whether the shown pairs have no violation anywhere in the trace.
+spec fn is_shown_never_violated(recorded: Trace, shown: Rows) -> Bool {
+  every child in shown.first..shown.end {
+    every time: Int { not is_violated_at(recorded, child, time) }
+  }
+}
+
+// All that follows the residencies.
+fn findings(recorded: Trace, window: Interval, shown: Rows) -> Text {
+  spec is_whole = window == recorded.whole()
+  spec shown_clear = are_shown_clear(recorded, window, shown)
+  spec hidden_clear = are_hidden_clear(recorded, window, shown)
+  spec shown_violated = is_shown_violated(recorded, window, shown)
 
   require shown.end <= recorded.chip.domains.size
 
-  // An all-clear is true of every pair, hidden or not, unless it says that it isn't.
-  claim if result.starts_with("No violations") {
-    every child in 0..rows {
-      every time in window.from..window.to {
-        if is_violated_at(recorded, child, time) {
-          not shown.has(child) and result.starts_with("No violations in the domains shown")
-        }
-      }
-    }
-  }
-
-  // A bare all-clear speaks for the whole chip, whichever rows are shown.
-  claim if result == "No violations\n" { rules_out_violations(recorded) }
-  claim if result == "No violations\n" {
-    every child in 0..rows { not ends_in_violation(recorded, child) }
-  }
-
-  claim (result == "No violations\n") == (is_whole and are_shown_clear and are_hidden_clear)
+  // Between them, these give the first line in every case.
+  claim if shown_violated { result.starts_with("Violations, ") }
+  claim (result == "No violations\n") == (is_whole and shown_clear and hidden_clear)
   claim (result == "No violations in the domains shown\n")
-    == (is_whole and are_shown_clear and not are_hidden_clear)
+    == (is_whole and shown_clear and not hidden_clear)
 
-  // Between them, these give the first line in every other case.
-  claim if is_shown_violated { result.starts_with("Violations, ") }
-  claim if are_shown_clear and not is_whole {
-    if are_hidden_clear {
+  claim if shown_clear and not is_whole {
+    if hidden_clear {
       result.starts_with("No violations in this window\n")
     } else {
       result.starts_with("No violations in the domains shown, in this window\n")
     }
   }
 
-  claim if not are_shown_clear and not is_shown_violated {
-    if are_hidden_clear {
+  claim if not shown_clear and not shown_violated {
+    if hidden_clear {
       result.starts_with("No violations in the time that could be checked\n")
     } else {
       result.starts_with("No violations in the domains shown, in the time that could be checked\n")
     }
   }
 
-  // If that's all it says, the shown domains have no violation in the rest of the trace either.
-  claim if result == "No violations in this window\n"
-      or result == "No violations in the domains shown, in this window\n" {
-    every child in shown.first..shown.end {
-      every time: Int { not is_violated_at(recorded, child, time) }
+  lists = gather(recorded, window, shown)
+  opening: Text = if lists.violated.is_empty() {
+    all_clear(
+      check_hidden_clear(recorded, window, shown),
+      lists.is_empty(),
+      window == recorded.whole(),
+    )
+  } else {
+    violations_section(lists.violated)
+  }
+
+  opening
+    + unchecked_section(lists.unchecked)
+    + endings_section(lists.endings)
+    + outside_section(lists.left_out)
+}
+
+pub proof fn an_all_clear_never_misleads(recorded: Trace, window: Interval, shown: Rows) {
+  require shown.end <= recorded.chip.domains.size
+
+  // An all-clear is true of every pair, hidden or not, unless it says that it isn't.
+  claim if findings(recorded, window, shown) returns printed
+      and printed.starts_with("No violations") {
+    every child in 0..recorded.chip.domains.size {
+      every time in window.from..window.to {
+        if is_violated_at(recorded, child, time) {
+          not shown.has(child) and printed.starts_with("No violations in the domains shown")
+        }
+      }
     }
   }
 
-  domains = recorded.chip.domains
-  var violated: List<List<Text>> = [["parent", "child", "count", "total", "first", "longest"]]
-  var unchecked: List<List<Text>> = [["parent", "child", "total"]]
-  var endings = "", left_out = 0
-  for row in shown.first..shown.end {
-    invariant (violated.size == 1 and unchecked.size == 1 and endings.is_empty())
-      == every child in shown.first..row { is_clear(recorded, child, window) }
+  // A bare all-clear speaks for the whole chip, whichever rows are shown.
+  claim if findings(recorded, window, shown) returns printed and printed == "No violations\n" {
+    rules_out_violations(recorded)
+  }
 
-    invariant left_out >= 0
-    invariant (violated.size > 1) == any child in shown.first..row {
+  // If nothing follows a window's all-clear, it's true of the shown pairs in the whole trace.
+  claim if findings(recorded, window, shown) returns printed
+      and (printed == "No violations in this window\n"
+        or printed == "No violations in the domains shown, in this window\n") {
+    is_shown_never_violated(recorded, shown)
+  }
+}
+
+// What there is to list about the pairs whose child is shown, without the headings. A list has at
+// most one line for a pair, since one bug can repeat a million times in a trace.
+data Lists {
+  violated: List<List<Text>> = [],
+  unchecked: List<List<Text>> = [],
+  endings: List<Text> = [],
+  left_out: Int = 0,  // how many violations have no time in the window
+}
+
+fn Lists.is_empty(self) -> Bool {
+  @violated.is_empty() and @unchecked.is_empty() and @endings.is_empty()
+}
+
+fn gather(recorded: Trace, window: Interval, shown: Rows) -> Lists {
+  require shown.end <= recorded.chip.domains.size
+  claim result.is_empty() == are_shown_clear(recorded, window, shown)
+  claim result.violated.is_empty() == not is_shown_violated(recorded, window, shown)
+  claim result.left_out >= 0
+  claim if window == recorded.whole() { result.left_out == 0 }
+
+  // Each violation is either listed or counted as outside the window.
+  claim if result.violated.is_empty() and result.left_out == 0 {
+    is_shown_never_violated(recorded, shown)
+  }
+
+  domains = recorded.chip.domains
+  var lists = Lists {}
+  for row in shown.first..shown.end {
+    invariant lists.is_empty()
+      == every child in shown.first..row { is_clear(recorded, child, window) }
+    invariant lists.violated.is_empty() == not any child in shown.first..row {
       any time in window.from..window.to { is_violated_at(recorded, child, time) }
     }
 
-    // Each violation so far is either in the table or counted as outside the window.
-    invariant if violated.size == 1 and left_out == 0 {
+    invariant lists.left_out >= 0
+    invariant if window == recorded.whole() { lists.left_out == 0 }
+    invariant if lists.violated.is_empty() and lists.left_out == 0 {
       every child in shown.first..row {
         every time: Int { not is_violated_at(recorded, child, time) }
       }
@@ -130,39 +187,36 @@ fn findings(recorded: Trace, window: Interval, shown: Rows) -> Text {
     pair: List<Text> = [domains[parent].name, domain.name]
     found = violations.of_child(recorded, row, window)
     outside = violations.outside(recorded, row, window)
-    left_out += outside.count
+    lists.left_out += outside.count
     if not found.violations.is_empty() {
-      violated.push(pair + summary(found.violations, window, outside))
+      lists.violated.push(pair + summary(found.violations, window, outside))
     }
 
-    if found.unchecked > 0 { unchecked.push(pair + ["{found.unchecked}"]) }
+    if found.unchecked > 0 { lists.unchecked.push(pair + ["{found.unchecked}"]) }
     if found.ends_in_violation {
-      endings.add("The trace ends with {domains[parent].name} asleep and {domain.name} active\n")
+      lists.endings.push(
+        "The trace ends with {domains[parent].name} asleep and {domain.name} active"
+      )
     }
   }
 
-  var doubts = ""
-  if unchecked.size > 1 {
-    doubts.add("\nUnchecked, where an unknown state could hide a violation\n\n")
-    doubts.add(format_table(unchecked, name_columns: 2))
+  lists
+}
+
+// This walks every hidden pair, so it's only called if there's an all-clear to give.
+fn check_hidden_clear(recorded: Trace, window: Interval, shown: Rows) -> Bool {
+  claim result == are_hidden_clear(recorded, window, shown)
+
+  for row in 0..recorded.chip.domains.size {
+    if shown.has(row) { continue }
+    if violations.of_child(recorded, row, window) != Findings {} { return false }
   }
 
-  if not endings.is_empty() { doubts.add("\n" + endings) }
-
-  inside = if violated.size > 1 {
-    "Violations, where a parent slept while its child was active\n\n"
-      + format_table(violated, name_columns: 2)
-      + doubts
-  } else {
-    all_clear(is_rest_clear(recorded, window, shown), doubts.is_empty(), window == recorded.whole())
-      + doubts
-  }
-
-  if left_out > 0 { inside + "\nViolations outside this window: {left_out}\n" } else { inside }
+  true
 }
 
 // The line that says how far the absence of violations goes.
-table all_clear(hides_nothing: Bool, is_sure: Bool, is_whole: Bool) -> Str {
+table all_clear(hidden_clear: Bool, shown_clear: Bool, is_whole: Bool) -> Str {
   true  | true  | true  => "No violations\n"
   true  | true  | false => "No violations in this window\n"
   true  | false | _     => "No violations in the time that could be checked\n"
@@ -171,18 +225,25 @@ table all_clear(hides_nothing: Bool, is_sure: Bool, is_whole: Bool) -> Str {
   false | false | _     => "No violations in the domains shown, in the time that could be checked\n"
 }
 
-// Whether the window has nothing to list for the rows that aren't shown.
-fn is_rest_clear(recorded: Trace, window: Interval, shown: Rows) -> Bool {
-  claim result == every child in 0..recorded.chip.domains.size {
-    shown.first <= child < shown.end or is_clear(recorded, child, window)
-  }
+fn violations_section(rows: [List<Text>]) -> Text {
+  headings: List<Text> = ["parent", "child", "count", "total", "first", "longest"]
+  "Violations, where a parent slept while its child was active\n\n"
+    + format_table([headings] + rows, name_columns: 2)
+}
 
-  for row in 0..recorded.chip.domains.size {
-    if shown.has(row) { continue }
-    if violations.of_child(recorded, row, window) != Findings {} { return false }
-  }
+fn unchecked_section(rows: [List<Text>]) -> Text {
+  if rows.is_empty() { return "" }
+  headings: List<Text> = ["parent", "child", "total"]
+  "\nUnchecked, where an unknown state could hide a violation\n\n"
+    + format_table([headings] + rows, name_columns: 2)
+}
 
-  true
+fn endings_section(endings: [Text]) -> Text {
+  if endings.is_empty() { "" } else { "\n" + endings.join("\n") + "\n" }
+}
+
+fn outside_section(count: Int) -> Text {
+  if count == 0 { "" } else { "\nViolations outside this window: {count}\n" }
 }
 
 // The count, the total, the first and the longest of a pair's violations.
