@@ -1,9 +1,10 @@
 // The text that the command prints.
 import unicode { Align }
 import ./island { Rows }
+import ./rules { is_clear, is_violated_at, rules_out_violations }
 import ./timeline { Interval }
 import ./trace { Trace }
-import ./violations { Findings, Outside, is_clear, is_violated_at, rules_out_violations }
+import ./violations { Findings, Outside }
 
 pub fn text(recorded: Trace, window: Interval, shown: Rows) -> Text {
   var heading = "Residency in microseconds, from {window.from} to {window.to}"

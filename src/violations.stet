@@ -1,103 +1,25 @@
 // Finds the times when a domain is active although its parent is asleep, and the times when the
-// trace can't tell.
+// trace can't tell. The rules themselves are in rules.stet.
 import ./chip { State }
 import ./entries { state_at }
-import ./timeline { Interval, Span, Timeline, covers, is_in_state }
-import ./trace { Trace, agrees_with, make_up }
-
-// A span's depth, or -1 if its state isn't known.
-spec fn depth_of(span: Span, states: [State]) -> Int {
-  if span.state is some(state) and state < states.size { states[state].depth } else { -1 }
+import ./rules {
+  ends_in_violation, is_clear, is_unchecked_at, is_violated_at, unchecked_time, violated_time,
 }
+import ./timeline { Interval, covers }
+import ./trace { Trace, make_up }
 
-pub spec fn is_active_at(history: Timeline, states: [State], time: Int) -> Bool {
-  any span in history.spans { covers(span.during, time) and depth_of(span, states) == 0 }
-}
-
-pub spec fn is_asleep_at(history: Timeline, states: [State], time: Int) -> Bool {
-  any span in history.spans { covers(span.during, time) and depth_of(span, states) > 0 }
-}
-
-pub spec fn includes(intervals: [Interval], time: Int) -> Bool {
+// This and the next two only describe a list of intervals, for the claims below.
+spec fn includes(intervals: [Interval], time: Int) -> Bool {
   any interval in intervals { covers(interval, time) }
 }
 
 // The intervals are in order, and no two of them touch.
-pub spec fn are_separate(intervals: [Interval]) -> Bool {
+spec fn are_separate(intervals: [Interval]) -> Bool {
   every at in 1..intervals.size { intervals[at - 1].to < intervals[at].from }
-}
-
-// The spec's rule, in terms of the trace's lines and not of the spans that were made from them.
-pub spec fn is_violated_at(recorded: Trace, child: Int, time: Int) -> Bool {
-  chip = recorded.chip
-  recorded.start <= time < recorded.end
-    and chip.domains.get(child)?.parent is some(parent)
-    and state_at(recorded.entries, child, time) is some(below)
-    and state_at(recorded.entries, parent, time) is some(above)
-    and chip.states.get(below)?.depth == 0
-    and (chip.states.get(above)?.depth else 0) > 0
-}
-
-// The depth that the lines give a domain, or -1 if its state isn't known.
-spec fn depth_at(recorded: Trace, row: Int, time: Int) -> Int {
-  state = state_at(recorded.entries, row, time) else return -1
-  recorded.chip.states.get(state)?.depth else -1
-}
-
-// Either is unknown, unless the parent is known to be active or the child is known to be asleep.
-spec fn is_unchecked(parent_depth: Int, child_depth: Int) -> Bool {
-  (parent_depth == -1 or child_depth == -1) and not (parent_depth == 0 or child_depth > 0)
-}
-
-spec fn is_unchecked_at(recorded: Trace, child: Int, time: Int) -> Bool {
-  recorded.chip.domains.get(child)?.parent is some(parent)
-    and is_unchecked(depth_at(recorded, parent, time), depth_at(recorded, child, time))
-}
-
-// How many of a pair's microseconds from `from` up to `to` are unchecked.
-spec fn unchecked_time(recorded: Trace, child: Int, from: Int, to: Int) -> Int {
-  range_list(from, to).count(time => is_unchecked_at(recorded, child, time))
-}
-
-// And how many are violations.
-spec fn violated_time(recorded: Trace, child: Int, from: Int, to: Int) -> Int {
-  range_list(from, to).count(time => is_violated_at(recorded, child, time))
 }
 
 spec fn total(intervals: [Interval]) -> Int {
   intervals.sum(interval => interval.to - interval.from)
-}
-
-// Whether a child is active under its sleeping parent once all the lines have taken effect.
-pub spec fn ends_in_violation(recorded: Trace, child: Int) -> Bool {
-  recorded.chip.domains.get(child)?.parent is some(parent)
-    and depth_at(recorded, child, recorded.end) == 0
-    and depth_at(recorded, parent, recorded.end) > 0
-}
-
-// Whether a window has nothing to report about a domain and its parent.
-pub spec fn is_clear(recorded: Trace, child: Int, window: Interval) -> Bool {
-  not (window.to == recorded.end and ends_in_violation(recorded, child))
-    and every time in window.from..window.to {
-      not is_violated_at(recorded, child, time) and not is_unchecked_at(recorded, child, time)
-    }
-}
-
-// Whether the lines leave it open that a domain was in `state`.
-spec fn may_be_in(recorded: Trace, row: Int, state: Int, time: Int) -> Bool {
-  (state_at(recorded.entries, row, time) else state) == state
-}
-
-// Whether there would be no violation, whatever states filled the unknown time.
-pub spec fn rules_out_violations(recorded: Trace) -> Bool {
-  states = recorded.chip.states
-  every child, domain in recorded.chip.domains {
-    every time in recorded.start..recorded.end {
-      not (domain.parent is some(parent)
-        and (any at, state in states { state.depth == 0 and may_be_in(recorded, child, at, time) })
-        and any at, state in states { state.depth > 0 and may_be_in(recorded, parent, at, time) })
-    }
-  }
 }
 
 // What a window of a trace shows of a domain and its parent.
@@ -112,14 +34,6 @@ pub data Findings {
 pub fn of_child(recorded: Trace, row: Size, window: Interval) -> Findings {
   require row < recorded.timelines.size, recorded.whole().contains(window)
   claim are_separate(result.violations)
-  claim every time: Int {
-    includes(result.violations, time)
-      == (covers(window, time)
-        and recorded.chip.domains[row].parent is some(parent)
-        and is_active_at(recorded.timelines[row], recorded.chip.states, time)
-        and is_asleep_at(recorded.timelines[parent], recorded.chip.states, time))
-  }
-
   claim every time: Int {
     includes(result.violations, time)
       == (covers(window, time) and is_violated_at(recorded, row, time))
@@ -140,8 +54,6 @@ pub fn of_child(recorded: Trace, row: Size, window: Interval) -> Findings {
   parent = recorded.timeline(parent_row, window)
   child = recorded.timeline(row, window)
   states = recorded.chip.states
-  proof same_depths(child, recorded.timelines[row], recorded, row)
-  proof same_depths(parent, recorded.timelines[parent_row], recorded, parent_row)
   var found = List<Interval>(), unchecked = 0, now = parent.start, in_parent = 0, in_child = 0
   while now < parent.end {
     invariant if now < parent.end {
@@ -152,8 +64,7 @@ pub fn of_child(recorded: Trace, row: Size, window: Interval) -> Findings {
     }
 
     invariant every time: Int {
-      includes(found, time)
-        == (time < now and is_active_at(child, states, time) and is_asleep_at(parent, states, time))
+      includes(found, time) == (window.from <= time < now and is_violated_at(recorded, row, time))
     }
 
     invariant parent.start <= now <= parent.end
@@ -195,24 +106,6 @@ pub fn of_child(recorded: Trace, row: Size, window: Interval) -> Findings {
     violations: found,
     unchecked,
     ends_in_violation: window.to == recorded.end and ending == :violation,
-  }
-}
-
-// A part of a domain's timeline has it active, or asleep, just when the whole does.
-proof fn same_depths(part: Timeline, whole: Timeline, recorded: Trace, row: Int) {
-  spec states = recorded.chip.states
-
-  require agrees_with(part, recorded.entries, row), agrees_with(whole, recorded.entries, row)
-  require whole.start <= part.start and part.end <= whole.end
-
-  claim every time in part.start..part.end {
-    is_active_at(part, states, time) == is_active_at(whole, states, time)
-      and is_asleep_at(part, states, time) == is_asleep_at(whole, states, time)
-  }
-
-  prove every time in part.start..part.end {
-    is_in_state(part.spans, state_at(recorded.entries, row, time), time)
-      and is_in_state(whole.spans, state_at(recorded.entries, row, time), time)
   }
 }
 

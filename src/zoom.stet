@@ -1,8 +1,9 @@
 // Chooses the window of a trace that's reported and drawn.
+import ./rules { is_violated_at }
 import ./timeline { Interval }
 import ./times { Instant, Length }
 import ./trace { Trace }
-import ./violations { is_violated_at }
+import ./violations
 
 // The trace has no such window as the command line asks for.
 pub data NoWindow { message: Text }
