@@ -13,7 +13,7 @@ pub fn Rows.indent(self, domains: [Domain], row: Size) -> Int {
   domains[row].level - domains[@first].level
 }
 
-pub fn whole(described: Chip) -> Rows { Rows { first: 0, end: described.domains.size } }
+pub fn all_rows(described: Chip) -> Rows { Rows { first: 0, end: described.domains.size } }
 
 // Whether following a row's parents leads to `top`, or it's `top` itself.
 spec fn is_within(domains: [Domain], row: Int, top: Int) -> Bool {
@@ -55,7 +55,7 @@ pub fn named(described: Chip, name: Str) -> Rows? {
   // The only root's island is the whole chip.
   claim if result is some(rows)
       and every domain in described.domains { (domain.parent is none) == (domain.name == name) } {
-    rows == whole(described)
+    rows == all_rows(described)
   }
 
   domains = described.domains

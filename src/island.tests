@@ -31,7 +31,8 @@ test "an island is a domain and all that's nested in it, indented from there" {
 }
 
 test "the whole chip has every root" {
-  expect outline(two_roots(), whole(two_roots())) == "soc .cpu ..core ...fpu ..cache .gpu pmic .ldo"
+  expect outline(two_roots(), all_rows(two_roots()))
+    == "soc .cpu ..core ...fpu ..cache .gpu pmic .ldo"
 }
 
 test "only a domain's exact name finds an island" {

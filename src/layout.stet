@@ -8,25 +8,25 @@ pub const strip_height = 28
 const legible_width = 2
 
 // The time that a strip stands for.
-pub data Scale { whole: Interval }
+pub data Scale { window: Interval }
 
 // Where a time belongs on a strip of 1,000 columns. The claims in this file spell out their sizes,
 // so that they'd notice a change to a constant.
 pub spec fn place_of(scale: Scale, time: Int) -> Int {
-  (time - scale.whole.from) * 1000 / (scale.whole.to - scale.whole.from)
+  (time - scale.window.from) * 1000 / (scale.window.to - scale.window.from)
 }
 
 proof fn later_is_never_further_left(scale: Scale, earlier: Int, later: Int) {
-  require scale.whole.from <= earlier <= later
+  require scale.window.from <= earlier <= later
   claim place_of(scale, earlier) <= place_of(scale, later)
 }
 
 pub fn Scale.column(self, time: Time) -> Int {
-  require @whole.from <= time <= @whole.to
+  require @window.from <= time <= @window.to
   claim result == place_of(self, time)
   claim 0 <= result <= strip_width
 
-  (time - @whole.from).mul_div(strip_width, @whole.length(), :floor)
+  (time - @window.from).mul_div(strip_width, @window.length(), :floor)
     else panic("it's a fraction of the width")
 }
 
@@ -35,19 +35,19 @@ fn Scale.is_legible(self, during: Interval) -> Bool {
 }
 
 // The fewest whole microseconds that are no shorter than a column's time.
-fn Scale.column_time(self) -> Int { @whole.length().ceil_div(strip_width) }
+fn Scale.column_time(self) -> Int { @window.length().ceil_div(strip_width) }
 
 // Whether a stretch of time is shorter than a column's.
 pub spec fn is_brief(scale: Scale, during: Interval) -> Bool {
-  (during.to - during.from) * 1000 < scale.whole.to - scale.whole.from
+  (during.to - during.from) * 1000 < scale.window.to - scale.window.from
 }
 
 // A column's time reaches the next column, and less than that reaches no further.
 proof fn width_follows_time(scale: Scale, from: Int, to: Int) {
-  spec duration = scale.whole.to - scale.whole.from
+  spec duration = scale.window.to - scale.window.from
   spec width = place_of(scale, to) - place_of(scale, from)
 
-  require scale.whole.from <= from <= to
+  require scale.window.from <= from <= to
 
   claim if (to - from) * 1000 >= duration { width >= 1 }
   claim if (to - from) * 1000 <= duration { width <= 1 }
@@ -68,7 +68,7 @@ pub spec fn are_side_by_side(scale: Scale, blocks: [Block]) -> Bool {
     block.left < block.right
       and block.left == place_of(scale, block.during.from)
       and block.right == place_of(scale, block.during.to)
-      and block.during.from == (if at == 0 { scale.whole.from } else { blocks[at - 1].during.to })
+      and block.during.from == (if at == 0 { scale.window.from } else { blocks[at - 1].during.to })
   }
 }
 
@@ -87,11 +87,11 @@ pub spec fn splits_brief_span(scale: Scale, spans: [Span], time: Int) -> Bool {
 // Divides a strip among a timeline's spans. Those that are too narrow to draw side by side share a
 // block, which takes time from a longer span beside it if they don't add up to a column's.
 pub fn Scale.blocks(self, history: Timeline) -> List<Block> {
-  proved require history.start == @whole.from and history.end == @whole.to
+  proved require history.start == @window.from and history.end == @window.to
 
   // The blocks fill the strip with no gap and no overlap, and show each microsecond once, in order.
   claim are_side_by_side(self, result)
-  claim result.last() is some(last) and last.right == 1000 and last.during.to == @whole.to
+  claim result.last() is some(last) and last.right == 1000 and last.during.to == @window.to
 
   // Each block stands for at least a column's time, so a shorter span never has one to itself.
   claim every block in result { not is_brief(self, block.during) }
@@ -108,11 +108,12 @@ pub fn Scale.blocks(self, history: Timeline) -> List<Block> {
   }
 
   column_time = @column_time()
-  var blocks = List<Block>(), from = @whole.from
+  var blocks = List<Block>(), from = @window.from
   for at, span in history.spans {
     spec reached = boundary(history.start, history.spans, at)
 
-    invariant from == (blocks.last()?.during.to else @whole.from) and @whole.from <= from <= reached
+    invariant from == (blocks.last()?.during.to else @window.from)
+      and @window.from <= from <= reached
     invariant place_of(self, reached) - place_of(self, from) <= 1
     invariant are_side_by_side(self, blocks)
     invariant every block in blocks { not is_brief(self, block.during) }
@@ -140,22 +141,22 @@ pub fn Scale.blocks(self, history: Timeline) -> List<Block> {
 
   // What's left may be too brief for a block, and nothing comes after it. So it takes time from the
   // block before, or joins that block if it has none to spare.
-  if 0 < @whole.to - from < column_time {
+  if 0 < @window.to - from < column_time {
     before = blocks.pop() else panic("the whole strip isn't brief")
-    cut = @whole.to - column_time
-    proof width_follows_time(self, from, @whole.to)
+    cut = @window.to - column_time
+    proof width_follows_time(self, from, @window.to)
     from = before.during.from
-    proof width_follows_time(self, from, @whole.to)
+    proof width_follows_time(self, from, @window.to)
     if cut - from >= column_time and history.span_at(cut).during.length() >= column_time {
       proof width_follows_time(self, from, cut)
-      proof width_follows_time(self, cut, @whole.to)
+      proof width_follows_time(self, cut, @window.to)
       blocks.push(@block(from, cut))
       from = cut
     }
   }
 
-  proof width_follows_time(self, from, @whole.to)
-  if from < @whole.to { blocks.push(@block(from, @whole.to)) }
+  proof width_follows_time(self, from, @window.to)
+  if from < @window.to { blocks.push(@block(from, @window.to)) }
   blocks
 }
 
@@ -300,7 +301,7 @@ pub fn Scale.marks(self, violations: [Interval]) -> List<Mark> {
   for at, during in violations {
     invariant if marks.last() is some(last) {
       at > 0
-        and @whole.from <= violations[at - 1].from
+        and @window.from <= violations[at - 1].from
         and last.left <= place_of(self, violations[at - 1].from)
     }
 
@@ -327,8 +328,8 @@ pub fn Scale.marks(self, violations: [Interval]) -> List<Mark> {
 // Whether violations, which are in order, take at least half of a column's time. A column needn't
 // begin on a microsecond, so this counts in thousandths of one.
 fn Scale.is_half_taken(self, column: Int, violations: [Interval]) -> Bool {
-  duration = i128(@whole.length())
-  start = i128(@whole.from) * strip_width + column * duration
+  duration = i128(@window.length())
+  start = i128(@window.from) * strip_width + column * duration
   end = start + duration
   first = violations.partition_point(during => i128(during.to) * strip_width <= start)
   last = violations.partition_point(during => i128(during.from) * strip_width < end)
@@ -360,7 +361,7 @@ fn Scale.stripes(self, mark: Mark, violations: [Interval]) -> List<Stripe> {
 
 // The columns that pick out a window, on a bar that stands for the whole trace.
 pub fn Scale.highlight(self, window: Interval) -> Block {
-  require @whole.contains(window)
+  require @window.contains(window)
 
   // It's on the bar, and wide enough to see.
   claim 0 <= result.left and result.left + 2 <= result.right <= 1000
@@ -409,12 +410,12 @@ fn tick_label(elapsed: Int, step: Int) -> Text {
 // `traced` is the whole trace's time. A window that's far into it has long labels, which need wider
 // gaps. Even the longest takes under a fifth of the strip, so there are still two ticks or more.
 pub fn Scale.ticks(self, traced: Interval) -> List<Tick> {
-  require traced.contains(@whole)
+  require traced.contains(@window)
 
-  (from, to) = (@whole.from - traced.from, @whole.to - traced.from)
+  (from, to) = (@window.from - traced.from, @window.to - traced.from)
   step = tick_step(gap => {
-    @whole.length() / gap <= most_tick_gaps
-      and (@whole == traced or @column(@whole.from + gap) >= room_for(tick_label(to, gap)))
+    @window.length() / gap <= most_tick_gaps
+      and (@window == traced or @column(@window.from + gap) >= room_for(tick_label(to, gap)))
   })
 
   first = from.ceil_div(step)

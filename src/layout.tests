@@ -1,6 +1,6 @@
 fn interval(from: Time, to: Time) -> Interval { Interval { from, to } }
 
-fn scale_of(from: Time, to: Time) -> Scale { Scale { whole: interval(from, to) } }
+fn scale_of(from: Time, to: Time) -> Scale { Scale { window: interval(from, to) } }
 
 fn blocks_of(lengths: [Int]) -> List<Block> {
   var history = Timeline(7)

@@ -70,7 +70,7 @@ fn refuse_to_overwrite(input: Path, out: Path) {
 }
 
 fn choose_rows(options: Options, recorded: Trace) -> Rows {
-  name = options.only else return island.whole(recorded.chip)
+  name = options.only else return island.all_rows(recorded.chip)
   island.named(recorded.chip, name)
     else fail Failure { exit_code: 2, message: "the chip has no domain '{name}'" }
 }

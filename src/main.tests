@@ -45,7 +45,7 @@ test "it saves the picture" with scenarios {
   with_inputs(small_chip, small_trace, () => {
     expect residency().exit_code == 0
     recorded = samples.read_trace(small_trace)
-    all = island.whole(recorded.chip)
+    all = island.all_rows(recorded.chip)
     expect read_file("out.svg") == picture.svg(recorded, recorded.whole(), all)
     expect residency("--from 420 --to 800").exit_code == 0
     expect read_file("out.svg") == picture.svg(recorded, Interval { from: 420, to: 800 }, all)

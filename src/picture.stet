@@ -27,7 +27,7 @@ type Picture {
   colors: Palette,
   marks: List<List<Mark>>,
 }
-  claim @recorded.start <= @scale.whole.from and @scale.whole.to <= @recorded.end
+  claim @recorded.start <= @scale.window.from and @scale.window.to <= @recorded.end
 
 fn text_width(text: Str) -> Int { unicode.display_width(text) * character_width }
 
@@ -39,7 +39,7 @@ pub fn svg(recorded: Trace, window: Interval, shown: Rows) -> Text {
   require recorded.whole().contains(window), shown.end <= recorded.chip.domains.size
 
   domains = recorded.chip.domains
-  scale = Scale { whole: window }
+  scale = Scale { window: window }
   var marks = List.filled(domains.size, List<Mark>())
   for row in shown.first..shown.end {
     marks[row] = scale.marks(violations.of_child(recorded, row, window).violations)
@@ -85,7 +85,7 @@ pub fn svg(recorded: Trace, window: Interval, shown: Rows) -> Text {
 }
 
 fn Picture.subtitle(self) -> Text {
-  (window, start, end) = (@scale.whole, @recorded.start, @recorded.end)
+  (window, start, end) = (@scale.window, @recorded.start, @recorded.end)
   length = "{window.length().with_commas()} µs"
   if window == @recorded.whole() {
     return "{length} in all. The axis counts from timestamp {start}."
@@ -97,8 +97,8 @@ fn Picture.subtitle(self) -> Text {
 
 // A thin bar for the whole trace, with a smaller window's part picked out.
 fn Picture.overview(self) -> List<Html> {
-  if @scale.whole == @recorded.whole() { return [] }
-  part = Scale { whole: @recorded.whole() }.highlight(@scale.whole)
+  if @scale.window == @recorded.whole() { return [] }
+  part = Scale { window: @recorded.whole() }.highlight(@scale.window)
   bar: Html = """
     <rect x="0" y="63" width="{strip_width}" height="4" fill="#ccd1d9"/><rect x="{part.left}" y="62" width="{part.right - part.left}" height="6" fill="#1d2433"/>
 
@@ -134,7 +134,7 @@ fn Picture.row(self, row: Size, labels_left: Int) -> Html {
       """)
   }
 
-  history = @recorded.timeline(row, @scale.whole)
+  history = @recorded.timeline(row, @scale.window)
   for block in @scale.blocks(history) { parts.append(@block(history, block)) }
   parts.append(@warnings(row))
 
@@ -266,7 +266,7 @@ fn Picture.keys(self) -> List<Key> {
   }
 
   histories = @recorded.timelines[@shown.first..@shown.end]
-  if histories.any(history => history.span_at(@scale.whole.from).state is none) {
+  if histories.any(history => history.span_at(@scale.window.from).state is none) {
     keys.push(Key { fill: @fill(none), label: @state_name(none) })
   }
 

@@ -4,7 +4,7 @@ import ./model { Draft, Edge }
 import ./samples { read_trace }
 
 fn window_svg(recorded: Trace, window: Interval) -> Text {
-  svg(recorded, window, island.whole(recorded.chip))
+  svg(recorded, window, island.all_rows(recorded.chip))
 }
 
 fn whole_svg(recorded: Trace) -> Text { window_svg(recorded, recorded.whole()) }
@@ -267,7 +267,7 @@ fn drawing_of(sample: model.Sample) -> Drawing {
   recorded = read_trace(sample.trace_file(), sample.chip_file())
   shown = match sample.only {
     some(top) => island.named(recorded.chip, sample.domains[top].name) else panic("it's a domain")
-    none => island.whole(recorded.chip)
+    none => island.all_rows(recorded.chip)
   }
 
   drawing.read(svg(recorded, Interval { from: sample.from, to: sample.to }, shown))
