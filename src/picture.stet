@@ -3,7 +3,11 @@
 import markup
 import unicode
 import ./island { Rows }
-import ./layout { Block, Mark, Scale, Tick, strip_height, strip_width }
+import ./layout/axis { Tick }
+import ./layout/blocks { Block }
+import ./layout/marks { Mark }
+import ./layout/scale { Scale, strip_width }
+import ./layout/stacks { strip_height }
 import ./palette { Palette }
 import ./timeline { Interval, Timeline }
 import ./trace { Trace }
@@ -40,12 +44,12 @@ pub fn svg(recorded: Trace, window: Interval, shown: Rows) -> Text {
 
   domains = recorded.chip.domains
   scale = Scale { window: window }
-  var marks = List.filled(domains.size, List<Mark>())
+  var by_row = List.filled(domains.size, List<Mark>())
   for row in shown.first..shown.end {
-    marks[row] = scale.marks(violations.of_child(recorded, row, window).violations)
+    by_row[row] = marks.for_violations(scale, violations.of_child(recorded, row, window).violations)
   }
 
-  picture = Picture { recorded, scale, shown, colors: Palette(recorded.chip.states), marks }
+  picture = Picture { recorded, scale, shown, colors: Palette(recorded.chip.states), marks: by_row }
   var labels_width = 0
   for row in shown.first..shown.end {
     indent = shown.indent(domains, row) * level_indent
@@ -57,13 +61,13 @@ pub fn svg(recorded: Trace, window: Interval, shown: Rows) -> Text {
   rows = List.filled_by(shown.size(), at => picture.row(shown.first + at, labels_left))
   legend = picture.legend()
   legend_top = picture.row_top(shown.end) + 8
-  ticks = scale.ticks(recorded.whole())
+  ticks = axis.ticks(scale, recorded.whole())
   subtitle = picture.subtitle()
   var left = labels_left - margin
   var right =
     max(max(strip_width + 2 * margin, legend.width), labels_left + text_width(subtitle)) + margin
   for tick in ticks {
-    reach = layout.room_for(tick.label) / 2
+    reach = axis.room_for(tick.label) / 2
     (left, right) = (min(left, tick.column - reach), max(right, tick.column + reach))
   }
 
@@ -98,7 +102,7 @@ fn Picture.subtitle(self) -> Text {
 // A thin bar for the whole trace, with a smaller window's part picked out.
 fn Picture.overview(self) -> List<Html> {
   if @scale.window == @recorded.whole() { return [] }
-  part = Scale { window: @recorded.whole() }.highlight(@scale.window)
+  part = axis.highlight(Scale { window: @recorded.whole() }, @scale.window)
   bar: Html = """
     <rect x="0" y="63" width="{strip_width}" height="4" fill="#ccd1d9"/><rect x="{part.left}" y="62" width="{part.right - part.left}" height="6" fill="#1d2433"/>
 
@@ -135,7 +139,7 @@ fn Picture.row(self, row: Size, labels_left: Int) -> Html {
   }
 
   history = @recorded.timeline(row, @scale.window)
-  for block in @scale.blocks(history) { parts.append(@block(history, block)) }
+  for block in blocks.divide(@scale, history) { parts.append(@block(history, block)) }
   parts.append(@warnings(row))
 
   """
@@ -171,7 +175,7 @@ fn Picture.shares(self, history: Timeline, block: Interval) -> List<Share> {
 // average of their shades would pass for a state that the domain was never in.
 fn Picture.block(self, history: Timeline, block: Block) -> List<Html> {
   shares = @shares(history, block.during)
-  heights = layout.band_heights(shares.map(share => share.time))
+  heights = stacks.band_heights(shares.map(share => share.time))
   var bands = List<Html>(), top = 0
   for at, share in shares {
     tip = "{@state_name(share.state)} for {share.time} µs in {times(share.during)}"

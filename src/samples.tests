@@ -1,5 +1,7 @@
 // Inputs that the tests of several modules share.
 import ./chip
+import ./layout/scale { Scale }
+import ./timeline { Interval, Time }
 import ./trace { Reader, Trace }
 
 // Two of its states are active, and its depths aren't consecutive.
@@ -50,3 +52,7 @@ pub fn read_trace(text: Str, chip_file: Str = small_chip) -> Trace {
   for line in text.lines() { reader.add_line(line) }
   reader.finish()
 }
+
+pub fn interval(from: Time, to: Time) -> Interval { Interval { from, to } }
+
+pub fn scale_of(from: Time, to: Time) -> Scale { Scale { window: interval(from, to) } }

@@ -1,0 +1,113 @@
+// Places the warning marks for a child's violations.
+import ../timeline { Interval }
+import ./scale { Scale, later_is_never_further_left, legible_width, place_of, strip_width }
+
+// Columns `left` up to `right` are striped.
+pub data Stripe { left: Int, right: Int }
+
+// A warning mark, for `count` violations that are too close together to draw apart, and that last
+// `time` in all. It may reach just past the strip's right edge.
+pub data Mark {
+  left: Int,
+  right: Int,
+  during: Interval,
+  count: Int,
+  time: Int,
+  stripes: List<Stripe> = [],
+}
+
+// Whether a violation may color a column: one of its own, or one that widens it to two.
+pub spec fn may_color(scale: Scale, violation: Interval, column: Int) -> Bool {
+  left = place_of(scale, violation.from)
+  left <= column < max(place_of(scale, violation.to), left + 2)
+}
+
+pub fn for_violations(scale: Scale, violations: [Interval]) -> List<Mark> {
+  proved require every later in 0..violations.size {
+    every earlier in 0..later { violations[earlier].to <= violations[later].from }
+  }
+
+  // No violation is too brief to see.
+  claim every mark in result { mark.right - mark.left >= 2 }
+  claim every violation in violations {
+    any mark in result {
+      mark.left <= place_of(scale, violation.from)
+        and max(place_of(scale, violation.to), place_of(scale, violation.from) + 2) <= mark.right
+    }
+  }
+
+  // No column is marked without a violation.
+  claim every mark in result {
+    every column in mark.left..mark.right {
+      any violation in violations { may_color(scale, violation, column) }
+    }
+  }
+
+  // Marks that would touch are one mark, and between them they count each violation once.
+  claim every at in 1..result.size { result[at - 1].right < result[at].left }
+  claim result.sum(mark => mark.count) == violations.size
+
+  // They account for all of the time in violation.
+  claim result.sum(mark => mark.time) == violations.sum(violation => violation.to - violation.from)
+
+  var marks = List<Mark>()
+  for at, during in violations {
+    invariant if marks.last() is some(last) {
+      at > 0
+        and scale.window.from <= violations[at - 1].from
+        and last.left <= place_of(scale, violations[at - 1].from)
+    }
+
+    left = scale.column(during.from)
+    right = max(scale.column(during.to), left + legible_width)
+    prove if marks.last() is some(last) { last.left <= left } by {
+      later_is_never_further_left(scale, violations[at - 1].from, during.from)
+    }
+
+    if edit marks.last() is some(last) and last.left <= left <= last.right {
+      last.right = max(last.right, right)
+      last.during.to = during.to
+      last.count += 1
+      last.time += during.length()
+    } else {
+      marks.push(Mark { left, right, during, count: 1, time: during.length() })
+    }
+  }
+
+  for edit mark in marks { mark.stripes = stripes_of(scale, mark, violations) }
+  marks
+}
+
+// Whether violations, which are in order, take at least half of a column's time. A column needn't
+// begin on a microsecond, so this counts in thousandths of one.
+fn is_half_taken(scale: Scale, column: Int, violations: [Interval]) -> Bool {
+  duration = i128(scale.window.length())
+  start = i128(scale.window.from) * strip_width + column * duration
+  end = start + duration
+  first = violations.partition_point(during => i128(during.to) * strip_width <= start)
+  last = violations.partition_point(during => i128(during.from) * strip_width < end)
+  if first == last { return false }
+
+  // Only the first and the last of them can reach out of the column.
+  before = max(start - i128(violations[first].from) * strip_width, 0)
+  after = max(i128(violations[last - 1].to) * strip_width - end, 0)
+  time = violations[first..last].sum(during => during.length())
+  taken = i128(time) * strip_width - before - after
+  2 * taken >= duration
+}
+
+// If a shared mark were striped throughout, brief violations would pass for one long one.
+fn stripes_of(scale: Scale, mark: Mark, violations: [Interval]) -> List<Stripe> {
+  if mark.count == 1 { return [Stripe { left: mark.left, right: mark.right }] }
+  var stripes = List<Stripe>()
+  for column in mark.left..mark.right {
+    if not is_half_taken(scale, column, violations) { continue }
+    if edit stripes.last() is some(last) and last.right == column {
+      last.right += 1
+    } else {
+      stripes.push(Stripe { left: column, right: column + 1 })
+    }
+  }
+
+  stripes
+}
