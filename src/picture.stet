@@ -102,7 +102,7 @@ fn Picture.subtitle(self) -> Text {
 // A thin bar for the whole trace, with a smaller window's part picked out.
 fn Picture.overview(self) -> List<Html> {
   if @scale.window == @recorded.whole() { return [] }
-  part = axis.highlight(Scale { window: @recorded.whole() }, @scale.window)
+  part = axis.highlight(@scale.window, @recorded.whole())
   bar: Html = """
     <rect x="0" y="63" width="{strip_width}" height="4" fill="#ccd1d9"/><rect x="{part.left}" y="62" width="{part.right - part.left}" height="6" fill="#1d2433"/>
 

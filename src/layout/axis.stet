@@ -1,22 +1,27 @@
 // The time axis: its labeled ticks, and the bar above them that says where a window is.
 import ../timeline { Interval }
-import ./blocks { Block }
-import ./scale { Scale, legible_width, place_of, strip_width }
+import ./scale { Columns, Scale, place_of, strip_width }
 
-// The columns that pick out a window, on a bar that stands for the whole trace.
-pub fn highlight(scale: Scale, window: Interval) -> Block {
-  require scale.window.contains(window)
+// A narrower part of the bar would be too thin to see.
+const least_highlight_width = 2
+
+// The columns that pick out a window, on a bar that stands for the whole trace's time, `traced`.
+pub fn highlight(window: Interval, traced: Interval) -> Columns {
+  spec first = place_of(Scale { window: traced }, window.from)
+  spec last = place_of(Scale { window: traced }, window.to)
+
+  require traced.contains(window)
 
   // It's on the bar, and wide enough to see.
   claim 0 <= result.left and result.left + 2 <= result.right <= 1000
 
   // It has the window's own columns, and no others but those that widen it to two.
-  claim result.left <= place_of(scale, window.from) and place_of(scale, window.to) <= result.right
-  claim result.right - result.left
-    == max(place_of(scale, window.to) - place_of(scale, window.from), 2)
+  claim result.left <= first and last <= result.right
+  claim result.right - result.left == max(last - first, 2)
 
-  left = min(scale.column(window.from), strip_width - legible_width)
-  Block { left, right: max(scale.column(window.to), left + legible_width), during: window }
+  bar = Scale { window: traced }
+  left = min(bar.column(window.from), strip_width - least_highlight_width)
+  Columns { left, right: max(bar.column(window.to), left + least_highlight_width) }
 }
 
 // A labeled place on the time axis. The label is the time since the trace's start.

@@ -2,6 +2,13 @@
 import ../timeline { Interval, Span, Time, Timeline, boundary }
 import ./scale { Scale, place_of, strip_width }
 
+// A span of at least this many columns is drawn on its own.
+const legible_width = 2
+
+fn is_legible(scale: Scale, during: Interval) -> Bool {
+  scale.column(during.to) - scale.column(during.from) >= legible_width
+}
+
 // Whether a stretch of time is shorter than a column's.
 pub spec fn is_brief(scale: Scale, during: Interval) -> Bool {
   (during.to - during.from) * 1000 < scale.window.to - scale.window.from
@@ -88,8 +95,8 @@ pub fn divide(scale: Scale, history: Timeline) -> List<Block> {
     }
 
     proof width_follows_time(scale, span.during.from, span.during.to)
-    is_legible = span.during.length() >= column_time and scale.is_legible(span.during)
-    if is_legible and from < span.during.from {
+    stands_alone = span.during.length() >= column_time and is_legible(scale, span.during)
+    if stands_alone and from < span.during.from {
       cut = max(span.during.from, from + column_time)
       proof width_follows_time(scale, from, cut)
       blocks.push(block_between(scale, from, cut))
@@ -98,7 +105,7 @@ pub fn divide(scale: Scale, history: Timeline) -> List<Block> {
 
     so_far = Interval { from, to: span.during.to }
     proof width_follows_time(scale, from, so_far.to)
-    if so_far.length() >= column_time and (is_legible or scale.is_legible(so_far)) {
+    if so_far.length() >= column_time and (stands_alone or is_legible(scale, so_far)) {
       blocks.push(block_between(scale, from, so_far.to))
       from = so_far.to
     }

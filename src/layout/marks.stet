@@ -1,9 +1,9 @@
 // Places the warning marks for a child's violations.
 import ../timeline { Interval }
-import ./scale { Scale, later_is_never_further_left, legible_width, place_of, strip_width }
+import ./scale { Columns, Scale, later_is_never_further_left, place_of, strip_width }
 
-// Columns `left` up to `right` are striped.
-pub data Stripe { left: Int, right: Int }
+// A narrower mark would be too thin to see.
+const least_width = 2
 
 // A warning mark, for `count` violations that are too close together to draw apart, and that last
 // `time` in all. It may reach just past the strip's right edge.
@@ -13,7 +13,7 @@ pub data Mark {
   during: Interval,
   count: Int,
   time: Int,
-  stripes: List<Stripe> = [],
+  stripes: List<Columns> = [],
 }
 
 // Whether a violation may color a column: one of its own, or one that widens it to two.
@@ -59,7 +59,7 @@ pub fn for_violations(scale: Scale, violations: [Interval]) -> List<Mark> {
     }
 
     left = scale.column(during.from)
-    right = max(scale.column(during.to), left + legible_width)
+    right = max(scale.column(during.to), left + least_width)
     prove if marks.last() is some(last) { last.left <= left } by {
       later_is_never_further_left(scale, violations[at - 1].from, during.from)
     }
@@ -97,15 +97,15 @@ fn is_half_taken(scale: Scale, column: Int, violations: [Interval]) -> Bool {
 }
 
 // If a shared mark were striped throughout, brief violations would pass for one long one.
-fn stripes_of(scale: Scale, mark: Mark, violations: [Interval]) -> List<Stripe> {
-  if mark.count == 1 { return [Stripe { left: mark.left, right: mark.right }] }
-  var stripes = List<Stripe>()
+fn stripes_of(scale: Scale, mark: Mark, violations: [Interval]) -> List<Columns> {
+  if mark.count == 1 { return [Columns { left: mark.left, right: mark.right }] }
+  var stripes = List<Columns>()
   for column in mark.left..mark.right {
     if not is_half_taken(scale, column, violations) { continue }
     if edit stripes.last() is some(last) and last.right == column {
       last.right += 1
     } else {
-      stripes.push(Stripe { left: column, right: column + 1 })
+      stripes.push(Columns { left: column, right: column + 1 })
     }
   }
 

@@ -14,7 +14,7 @@ test "violations that are close together share a mark, and others don't" {
         during: interval(900, 2000),
         count: 1,
         time: 1100,
-        stripes: [Stripe { left: 9, right: 20 }],
+        stripes: [Columns { left: 9, right: 20 }],
       },
     ]
 }
@@ -26,6 +26,6 @@ test "half of a column is told from a microsecond less, in the longest windows t
   for (short, stripes) in [(0, 1), (1, 0)] {
     found = [interval(last, last + 1), interval(last + 2, last + 1 + half - short)]
     expect for_violations(scale, found)[0].stripes
-      == List.filled(stripes, Stripe { left: 999, right: 1000 })
+      == List.filled(stripes, Columns { left: 999, right: 1000 })
   }
 }

@@ -3,11 +3,11 @@ import ../timeline { Interval, Time }
 
 pub const strip_width = 1000
 
-// A span of at least this many columns is drawn on its own, and no mark is narrower.
-pub const legible_width = 2
-
 // The time that a strip stands for.
 pub data Scale { window: Interval }
+
+// The columns from `left` up to `right`.
+pub data Columns { left: Int, right: Int }
 
 // Where a time belongs on a strip of 1,000 columns. The claims in this folder spell out their
 // sizes, so that they'd notice a change to a constant.
@@ -27,10 +27,6 @@ pub fn Scale.column(self, time: Time) -> Int {
 
   (time - @window.from).mul_div(strip_width, @window.length(), :floor)
     else panic("it's a fraction of the width")
-}
-
-pub fn Scale.is_legible(self, during: Interval) -> Bool {
-  @column(during.to) - @column(during.from) >= legible_width
 }
 
 // The fewest whole microseconds that are no shorter than a column's time.
