@@ -195,7 +195,7 @@ fn Picture.warnings(self, row: Size) -> List<Html> {
   var parts = List<Html>()
   for mark in @marks[row] {
     parts.push("""
-      <rect x="{mark.left}" y="{-bar_height}" width="{mark.right - mark.left}" height="{bar_height}" fill="{palette.warning_tint.css()}"><title>{@describe(mark, row)}</title></rect>
+      <rect x="{mark.bar.left}" y="{-bar_height}" width="{mark.bar.right - mark.bar.left}" height="{bar_height}" fill="{palette.warning_tint.css()}"><title>{@describe(mark, row)}</title></rect>
 
       """)
   }
@@ -220,7 +220,7 @@ fn Picture.warnings(self, row: Size) -> List<Html> {
       }
 
       parts.push("""
-        <rect x="{mark.left}" y="{strip_height}" width="{mark.right - mark.left}" height="{bar_height}" fill="{palette.warning.css()}"><title>{@describe(mark, child)}</title></rect>
+        <rect x="{mark.bar.left}" y="{strip_height}" width="{mark.bar.right - mark.bar.left}" height="{bar_height}" fill="{palette.warning.css()}"><title>{@describe(mark, child)}</title></rect>
 
         """)
       if is_thin(mark) {
@@ -232,11 +232,11 @@ fn Picture.warnings(self, row: Size) -> List<Html> {
   parts
 }
 
-fn is_thin(mark: Mark) -> Bool { mark.right - mark.left < bar_height }
+fn is_thin(mark: Mark) -> Bool { mark.bar.right - mark.bar.left < bar_height }
 
 // A triangle with its tip on the edge of a strip, which draws the eye to a thin mark.
 fn Picture.pointer(self, mark: Mark, child: Size, tip: Int, base: Int) -> Html {
-  x = (mark.left + mark.right) / 2
+  x = (mark.bar.left + mark.bar.right) / 2
   """
     <polygon points="{x},{tip} {x + 6},{base} {x - 6},{base}" fill="{palette.warning.css()}" shape-rendering="auto"><title>{@describe(mark, child)}</title></polygon>
 
@@ -246,8 +246,8 @@ fn Picture.pointer(self, mark: Mark, child: Size, tip: Int, base: Int) -> Html {
 fn Picture.describe(self, mark: Mark, child: Size) -> Text {
   domains = @recorded.chip.domains
   parent = domains[child].parent else panic("only a domain with a parent has violations")
-  total = if mark.count > 1 { " for {mark.time} µs" } else { "" }
-  "{mark.count.with_noun("violation", "violations")}{total} in {times(mark.during)}: "
+  total = if mark.bar.count > 1 { " for {mark.bar.time} µs" } else { "" }
+  "{mark.bar.count.with_noun("violation", "violations")}{total} in {times(mark.bar.during)}: "
     + "{domains[parent].name} asleep, {domains[child].name} active"
 }
 

@@ -1,22 +1,17 @@
 import ../samples { interval, scale_of }
 
 test "violations that are close together share a mark, and others don't" {
-  expect for_violations(scale_of(0, 100_000), [
-    interval(100, 101),
-    interval(250, 251),
-    interval(900, 2000),
-  ])
-    == [
-      Mark { left: 1, right: 4, during: interval(100, 251), count: 2, time: 2 },
-      Mark {
-        left: 9,
-        right: 20,
-        during: interval(900, 2000),
-        count: 1,
-        time: 1100,
-        stripes: [Columns { left: 9, right: 20 }],
-      },
-    ]
+  found = [interval(100, 101), interval(250, 251), interval(900, 2000)]
+  expect for_violations(scale_of(0, 100_000), found) == [
+    Mark {
+      bar: Bar { left: 1, right: 4, during: interval(100, 251), count: 2, time: 2 },
+      stripes: [],
+    },
+    Mark {
+      bar: Bar { left: 9, right: 20, during: interval(900, 2000), count: 1, time: 1100 },
+      stripes: [Columns { left: 9, right: 20 }],
+    },
+  ]
 }
 
 test "half of a column is told from a microsecond less, in the longest windows too" {
