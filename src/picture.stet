@@ -5,10 +5,10 @@ import unicode
 import ./island { Rows }
 import ./layout/axis { Tick }
 import ./layout/blocks { Block }
-import ./layout/marks { Mark }
-import ./layout/scale { Scale, strip_width }
+import ./layout/marks { Bar, Mark }
+import ./layout/scale { Columns, Scale, strip_width }
 import ./layout/stacks { strip_height }
-import ./palette { Palette }
+import ./palette { Color, Palette }
 import ./timeline { Interval, Timeline }
 import ./trace { Trace }
 import ./violations
@@ -18,7 +18,8 @@ const margin = 24
 const rows_top = 100
 const row_pitch = 46
 const bar_height = 6
-const pointer_height = 10
+const triangle_height = 10
+const triangle_half_width = 6
 const level_indent = 18
 const legend_pitch = 24
 const character_width = 8  // of the monospace font, rounded up
@@ -140,7 +141,10 @@ fn Picture.row(self, row: Size, labels_left: Int) -> Html {
 
   history = @recorded.timeline(row, @scale.window)
   for block in blocks.divide(@scale, history) { parts.append(@block(history, block)) }
-  parts.append(@warnings(row))
+  parts.append(@warnings_on_child(row))
+  for child, other in @recorded.chip.domains {
+    if other.parent == row { parts.append(@warnings_on_parent(child)) }
+  }
 
   """
     <g class="row" transform="translate(0 {@row_top(row)})">
@@ -171,7 +175,7 @@ fn Picture.shares(self, history: Timeline, block: Interval) -> List<Share> {
   slots.filter_map(slot => slot)
 }
 
-// Stacks a block's states with the shallowest on top, each as tall as its share of the time. An
+// Stacks a block's states with the shallowest on top, at the heights that `band_heights` gives. An
 // average of their shades would pass for a state that the domain was never in.
 fn Picture.block(self, history: Timeline, block: Block) -> List<Html> {
   shares = @shares(history, block.during)
@@ -189,42 +193,15 @@ fn Picture.block(self, history: Timeline, block: Block) -> List<Html> {
   bands
 }
 
-// A sleeping parent is striped, so that its shade shows through, and has a bar below it. The
-// active child has a paler bar above it.
-fn Picture.warnings(self, row: Size) -> List<Html> {
-  var parts = List<Html>()
-  for mark in @marks[row] {
-    parts.push("""
-      <rect x="{mark.bar.left}" y="{-bar_height}" width="{mark.bar.right - mark.bar.left}" height="{bar_height}" fill="{palette.warning_tint.css()}"><title>{@describe(mark, row)}</title></rect>
-
-      """)
-  }
-
-  // A parent that isn't shown has no strip, so its triangles point down at the child's.
-  if @recorded.chip.domains[row].parent is some(parent) and not @shown.has(parent) {
-    for mark in @marks[row] {
-      if is_thin(mark) {
-        parts.push(@pointer(mark, row, tip: 0, base: -pointer_height))
-      }
-    }
-  }
-
-  for child, domain in @recorded.chip.domains {
-    if domain.parent != row { continue }
-    for mark in @marks[child] {
-      for stripe in mark.stripes {
-        parts.push("""
-          <rect x="{stripe.left}" y="0" width="{stripe.right - stripe.left}" height="{strip_height}" fill="url(#stripes)" pointer-events="none"/>
-
-          """)
-      }
-
-      parts.push("""
-        <rect x="{mark.bar.left}" y="{strip_height}" width="{mark.bar.right - mark.bar.left}" height="{bar_height}" fill="{palette.warning.css()}"><title>{@describe(mark, child)}</title></rect>
-
-        """)
-      if is_thin(mark) {
-        parts.push(@pointer(mark, child, tip: strip_height, base: strip_height + pointer_height))
+// An active child has pale bars above its strip. If its parent isn't shown, it has the triangles
+// too.
+fn Picture.warnings_on_child(self, child: Size) -> List<Html> {
+  bars = @marks[child].map(mark => mark.bar)
+  var parts = bars.map(bar => @bar(bar, child, top: -bar_height, color: palette.warning_tint))
+  if @recorded.chip.domains[child].parent is some(parent) and not @shown.has(parent) {
+    for bar in bars {
+      if is_thin(bar) {
+        parts.push(@triangle(bar, child, tip: 0, base: -triangle_height))
       }
     }
   }
@@ -232,22 +209,55 @@ fn Picture.warnings(self, row: Size) -> List<Html> {
   parts
 }
 
-fn is_thin(mark: Mark) -> Bool { mark.bar.right - mark.bar.left < bar_height }
+// For one child's violations, the sleeping parent has red bars and triangles below its strip. The
+// strip itself is striped in the columns that each mark gives, which may be few or none.
+fn Picture.warnings_on_parent(self, child: Size) -> List<Html> {
+  var parts = List<Html>()
+  for mark in @marks[child] {
+    for columns in mark.stripes { parts.push(stripes(columns)) }
+    parts.push(@bar(mark.bar, child, top: strip_height, color: palette.warning))
+    if is_thin(mark.bar) {
+      parts.push(
+        @triangle(mark.bar, child, tip: strip_height, base: strip_height + triangle_height)
+      )
+    }
+  }
 
-// A triangle with its tip on the edge of a strip, which draws the eye to a thin mark.
-fn Picture.pointer(self, mark: Mark, child: Size, tip: Int, base: Int) -> Html {
-  x = (mark.bar.left + mark.bar.right) / 2
+  parts
+}
+
+// The shade shows through the stripes, and so does its tooltip.
+fn stripes(columns: Columns) -> Html {
   """
-    <polygon points="{x},{tip} {x + 6},{base} {x - 6},{base}" fill="{palette.warning.css()}" shape-rendering="auto"><title>{@describe(mark, child)}</title></polygon>
+    <rect x="{columns.left}" y="0" width="{columns.right - columns.left}" height="{strip_height}" fill="url(#stripes)" pointer-events="none"/>
 
     """
 }
 
-fn Picture.describe(self, mark: Mark, child: Size) -> Text {
+fn Picture.bar(self, bar: Bar, child: Size, top: Int, color: Color) -> Html {
+  """
+    <rect x="{bar.left}" y="{top}" width="{bar.right - bar.left}" height="{bar_height}" fill="{color.css()}"><title>{@describe(bar, child)}</title></rect>
+
+    """
+}
+
+// A bar that's narrower than it is tall looks like a tick of the axis, so it needs a triangle.
+fn is_thin(bar: Bar) -> Bool { bar.right - bar.left < bar_height }
+
+// Its tip is on the edge of a strip, at the middle of the bar.
+fn Picture.triangle(self, bar: Bar, child: Size, tip: Int, base: Int) -> Html {
+  x = (bar.left + bar.right) / 2
+  """
+    <polygon points="{x},{tip} {x + triangle_half_width},{base} {x - triangle_half_width},{base}" fill="{palette.warning.css()}" shape-rendering="auto"><title>{@describe(bar, child)}</title></polygon>
+
+    """
+}
+
+fn Picture.describe(self, bar: Bar, child: Size) -> Text {
   domains = @recorded.chip.domains
   parent = domains[child].parent else panic("only a domain with a parent has violations")
-  total = if mark.bar.count > 1 { " for {mark.bar.time} µs" } else { "" }
-  "{mark.bar.count.with_noun("violation", "violations")}{total} in {times(mark.bar.during)}: "
+  total = if bar.count > 1 { " for {bar.time} µs" } else { "" }
+  "{bar.count.with_noun("violation", "violations")}{total} in {times(bar.during)}: "
     + "{domains[parent].name} asleep, {domains[child].name} active"
 }
 

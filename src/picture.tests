@@ -176,7 +176,7 @@ test "a window fills the strips, and a sliver of a long span at its edge is stac
       """
 }
 
-test "only a thin mark gets a pointer" {
+test "only a thin mark gets a triangle" {
   expect whole_svg(read_trace("0 gpu on\n500 soc off\n501 soc on\n1000 end"))
     .contains(`<polygon points="501,28 507,38 495,38"`)
   expect not whole_svg(read_trace("0 gpu on\n500 soc off\n1000 end")).contains("<polygon")
@@ -717,7 +717,7 @@ fn Warning.stripes(self) -> List<Shape> {
   rects
 }
 
-fn Warning.pointer(self, tip_y: Int, base_y: Int) -> Shape {
+fn Warning.triangle(self, tip_y: Int, base_y: Int) -> Shape {
   x = @left + @width / 2
   points: List<(Int, Int)> = [(x, tip_y), (x + 6, base_y), (x - 6, base_y)]
   Shape {
@@ -739,7 +739,7 @@ fn expect_warnings(sample: model.Sample) {
       model_warnings(sample, row).map(warning => warning.rect(-6, 6, "#f48f8a", warning.tip))
     if sample.domains[row].parent is some(parent) and not sample.is_shown(parent) {
       thin = model_warnings(sample, row).filter(warning => warning.width < 6)
-      expected.append(thin.map(warning => warning.pointer(0, -10)))
+      expected.append(thin.map(warning => warning.triangle(0, -10)))
     }
 
     for child, domain in sample.domains {
@@ -747,7 +747,7 @@ fn expect_warnings(sample: model.Sample) {
       for warning in model_warnings(sample, child) {
         expected.append(warning.stripes())
         expected.push(warning.rect(28, 6, "#f03214", warning.tip))
-        if warning.width < 6 { expected.push(warning.pointer(28, 38)) }
+        if warning.width < 6 { expected.push(warning.triangle(28, 38)) }
       }
     }
 
