@@ -15,7 +15,6 @@ import ./violations
 
 // Sizes are in pixels.
 const margin = 24
-const rows_top = 100
 const row_pitch = 46
 const bar_height = 6
 const triangle_height = 10
@@ -23,6 +22,22 @@ const triangle_half_width = 6
 const level_indent = 18
 const legend_pitch = 24
 const character_width = 8  // of the monospace font, rounded up
+
+// How far down the page each part begins, or has its baseline if it's text.
+const title_baseline = 34
+const subtitle_baseline = 54
+const overview_top = 63
+const tick_label_baseline = 82
+const ticks_top = 88
+const rows_top = 100
+
+// The grays, from the darkest to white.
+const text_color = "#1d2433"
+const faint_text_color = "#5b6474"
+const elbow_color = "#9aa2b1"
+const unknown_dot_color = "#b4b9c2"
+const guide_color = "#ccd1d9"
+const background_color = "#ffffff"
 
 // `marks` has each of the chip's rows' violations against its parent, if the row is shown.
 type Picture {
@@ -38,32 +53,58 @@ fn text_width(text: Str) -> Int { unicode.display_width(text) * character_width 
 
 fn Picture.row_top(self, row: Int) -> Int { rows_top + (row - @shown.first) * row_pitch }
 
+fn Picture.legend_top(self) -> Int { @row_top(@shown.end) + 8 }
+
 fn times(during: Interval) -> Text { "{during.from}..{during.to} µs" }
 
 pub fn svg(recorded: Trace, window: Interval, shown: Rows) -> Text {
   require recorded.whole().contains(window), shown.end <= recorded.chip.domains.size
 
-  domains = recorded.chip.domains
-  scale = Scale { window: window }
-  var by_row = List.filled(domains.size, List<Mark>())
+  scale = Scale { window }
+  var by_row = List.filled(recorded.chip.domains.size, List<Mark>())
   for row in shown.first..shown.end {
     by_row[row] = marks.for_violations(scale, violations.of_child(recorded, row, window).violations)
   }
 
   picture = Picture { recorded, scale, shown, colors: Palette(recorded.chip.states), marks: by_row }
-  var labels_width = 0
-  for row in shown.first..shown.end {
-    indent = shown.indent(domains, row) * level_indent
-    labels_width = max(labels_width, indent + text_width(domains[row].name))
-  }
-
-  // The strips begin at x = 0, and the labels are to the left of that.
-  labels_left = -labels_width - margin
+  labels_left = picture.labels_left()
   rows = List.filled_by(shown.size(), at => picture.row(shown.first + at, labels_left))
   legend = picture.legend()
-  legend_top = picture.row_top(shown.end) + 8
   ticks = axis.ticks(scale, recorded.whole())
   subtitle = picture.subtitle()
+  Page { left, width, height } = picture.page(labels_left, subtitle, ticks, legend)
+  document: Html = """
+    <svg xmlns="http://www.w3.org/2000/svg" width="{width}" height="{height}" viewBox="{left} 0 {width} {height}" font-family="monospace" font-size="13" fill="{text_color}" shape-rendering="crispEdges">
+    <pattern id="unknown" width="6" height="6" patternUnits="userSpaceOnUse"><rect width="6" height="6" fill="{background_color}"/><rect x="2" y="2" width="2" height="2" fill="{unknown_dot_color}"/></pattern>
+    <pattern id="stripes" width="8" height="8" patternUnits="userSpaceOnUse" patternTransform="rotate(45)"><rect width="4" height="8" fill="{palette.warning.css()}" shape-rendering="auto"/></pattern>
+    <rect x="{left}" width="{width}" height="{height}" fill="{background_color}"/>
+    <text x="{labels_left}" y="{title_baseline}" font-size="18" font-weight="bold">Power domain residency</text>
+    <text x="{labels_left}" y="{subtitle_baseline}" fill="{faint_text_color}">{subtitle}</text>
+    {picture.overview()}{picture.axis(ticks)}{rows}<g transform="translate(0 {picture.legend_top()})">
+    {legend.parts}</g>
+    </svg>
+
+    """
+  document.xml()
+}
+
+// The strips begin at x = 0, and the labels are to the left of that.
+fn Picture.labels_left(self) -> Int {
+  domains = @recorded.chip.domains
+  var widest = 0
+  for row in @shown.first..@shown.end {
+    indent = @shown.indent(domains, row) * level_indent
+    widest = max(widest, indent + text_width(domains[row].name))
+  }
+
+  -widest - margin
+}
+
+// The picture's bounds. Its top is at y = 0.
+data Page { left: Int, width: Int, height: Int }
+
+// The page grows to fit whatever reaches furthest, so that nothing is cut off.
+fn Picture.page(self, labels_left: Int, subtitle: Str, ticks: [Tick], legend: Legend) -> Page {
   var left = labels_left - margin
   var right =
     max(max(strip_width + 2 * margin, legend.width), labels_left + text_width(subtitle)) + margin
@@ -72,21 +113,7 @@ pub fn svg(recorded: Trace, window: Interval, shown: Rows) -> Text {
     (left, right) = (min(left, tick.column - reach), max(right, tick.column + reach))
   }
 
-  width = right - left
-  height = legend_top + legend.height + margin / 2
-  document: Html = """
-    <svg xmlns="http://www.w3.org/2000/svg" width="{width}" height="{height}" viewBox="{left} 0 {width} {height}" font-family="monospace" font-size="13" fill="#1d2433" shape-rendering="crispEdges">
-    <pattern id="unknown" width="6" height="6" patternUnits="userSpaceOnUse"><rect width="6" height="6" fill="#ffffff"/><rect x="2" y="2" width="2" height="2" fill="#b4b9c2"/></pattern>
-    <pattern id="stripes" width="8" height="8" patternUnits="userSpaceOnUse" patternTransform="rotate(45)"><rect width="4" height="8" fill="{palette.warning.css()}" shape-rendering="auto"/></pattern>
-    <rect x="{left}" width="{width}" height="{height}" fill="#ffffff"/>
-    <text x="{labels_left}" y="34" font-size="18" font-weight="bold">Power domain residency</text>
-    <text x="{labels_left}" y="54" fill="#5b6474">{subtitle}</text>
-    {picture.overview()}{picture.axis(ticks)}{rows}<g transform="translate(0 {legend_top})">
-    {legend.parts}</g>
-    </svg>
-
-    """
-  document.xml()
+  Page { left, width: right - left, height: @legend_top() + legend.height + margin / 2 }
 }
 
 fn Picture.subtitle(self) -> Text {
@@ -105,7 +132,7 @@ fn Picture.overview(self) -> List<Html> {
   if @scale.window == @recorded.whole() { return [] }
   part = axis.highlight(@scale.window, @recorded.whole())
   bar: Html = """
-    <rect x="0" y="63" width="{strip_width}" height="4" fill="#ccd1d9"/><rect x="{part.left}" y="62" width="{part.right - part.left}" height="6" fill="#1d2433"/>
+    <rect x="0" y="{overview_top}" width="{strip_width}" height="4" fill="{guide_color}"/><rect x="{part.left}" y="{overview_top - 1}" width="{part.right - part.left}" height="6" fill="{text_color}"/>
 
     """
   [bar]
@@ -116,7 +143,7 @@ fn Picture.axis(self, ticks: [Tick]) -> List<Html> {
   var parts = List<Html>()
   for tick in ticks {
     parts.push("""
-      <rect x="{tick.column}" y="{rows_top - 12}" width="1" height="{height}" fill="#ccd1d9"/><text x="{tick.column}" y="{rows_top - 18}" font-size="11" text-anchor="middle" fill="#5b6474">{tick.label}</text>
+      <rect x="{tick.column}" y="{ticks_top}" width="1" height="{height}" fill="{guide_color}"/><text x="{tick.column}" y="{tick_label_baseline}" font-size="11" text-anchor="middle" fill="{faint_text_color}">{tick.label}</text>
 
       """)
   }
@@ -134,7 +161,7 @@ fn Picture.row(self, row: Size, labels_left: Int) -> Html {
     x = label_x - level_indent + 4
     top = @row_top(parent) - @row_top(row) + middle + 10
     parts.push("""
-      <polyline points="{x},{top} {x},{middle} {label_x - 4},{middle}" fill="none" stroke="#9aa2b1"/>
+      <polyline points="{x},{top} {x},{middle} {label_x - 4},{middle}" fill="none" stroke="{elbow_color}"/>
 
       """)
   }
