@@ -1,6 +1,7 @@
 // These tests read the SVG back, and look at what's in it.
 import ./drawing { Area, Drawing, Group, Shape }
-import ./model { Draft, Edge }
+import ./model { Draft, Edge, Sample }
+import ./picture_model { place, sure_pixels }
 import ./samples { read_trace }
 
 fn window_svg(recorded: Trace, window: Interval) -> Text {
@@ -107,14 +108,6 @@ test "a domain that steps down through nine states is drawn mostly in the one wh
   expect deepest.sum(band => band.width) == 1000 and deepest.all(band => band.height == 20)
 }
 
-// For each state in a stack of this many.
-table sure_pixels(count: Int) -> Int {
-  1..=4  => 3
-  5..=6  => 2
-  7..=28 => 1
-  else   => 0
-}
-
 test "stacked states leave no gap, even if there are more of them than pixels" {
   count = each(3, 4, 5, 6, 7, 9, 10, 27, 28, 29, 60)
   var states = "[states]\n", text = ""
@@ -209,17 +202,18 @@ test "of a mark that a long violation shares with brief ones, only its part is s
     """
 }
 
-table Sample | shade: Str {
-  on         | active
-  nap        | napping
-  off        | off
+// Three of the small chip's states.
+table SmallState | shade: Str {
+  on             | active
+  nap            | napping
+  off            | off
 }
 
 fn has_column(rect: Shape, column: Int) -> Bool { rect.x <= column < rect.x + rect.width }
 
 // Ten moments, of 100 columns each. The rows are soc, cpu, core and gpu.
 test "shades and warnings are where the spec puts them, and nowhere else" (
-  moments: [[Sample; 4]; 10],
+  moments: [[SmallState; 4]; 10],
 ) {
   names = ["soc", "cpu", "core", "gpu"]
   pairs = [(0, 1), (1, 2), (0, 3)]
@@ -248,22 +242,22 @@ test "shades and warnings are where the spec puts them, and nowhere else" (
 }
 
 // Lengths of very different sizes make spans that are far below, near and above a column's width.
-fn sample_of(draft: Draft) -> model.Sample {
+fn sample_of(draft: Draft) -> Sample {
   draft.sample(delays: [0, 1, 3, 40, 900, 2500, 70_000, 31_000_000])
 }
 
 // A test that calls this runs with the whole chip, and again with one island of it.
-fn each_part(draft: Draft, only: u8) -> model.Sample {
+fn each_part(draft: Draft, only: u8) -> Sample {
   if each(false, true) { sample_of(draft).with_only(only) } else { sample_of(draft) }
 }
 
 // And one that calls this runs each of those with the whole trace, and with a window of it.
-fn each_view(draft: Draft, window: [Edge; 2], only: u8) -> model.Sample {
+fn each_view(draft: Draft, window: [Edge; 2], only: u8) -> Sample {
   sample = each_part(draft, only)
   if each(false, true) { sample.zoomed(window) } else { sample }
 }
 
-fn drawing_of(sample: model.Sample) -> Drawing {
+fn drawing_of(sample: Sample) -> Drawing {
   recorded = read_trace(sample.trace_file(), sample.chip_file())
   shown = match sample.only {
     some(top) => island.named(recorded.chip, sample.domains[top].name) else panic("it's a domain")
@@ -271,10 +265,6 @@ fn drawing_of(sample: model.Sample) -> Drawing {
   }
 
   drawing.read(svg(recorded, Interval { from: sample.from, to: sample.to }, shown))
-}
-
-fn place(sample: model.Sample, time: Int) -> Int {
-  (time - sample.from) * 1000 / (sample.to - sample.from)
 }
 
 fn expect_everything_in_view(shown: Drawing) {
@@ -548,34 +538,6 @@ fn times_of(band: Shape) -> (Int, Int) {
   (from.to_int() else panic("{band.text}"), to?.to_int() else panic("{band.text}"))
 }
 
-// What a row's stack should show for some stretch of time, from the top down.
-data Band { tip: Text, fill: Text, time: Int }
-
-// A state that comes once gives its own times, and one that comes again gives the whole stack's.
-fn model_band(sample: model.Sample, row: Int, state: Size?, fill: Str, from: Int, to: Int) -> Band {
-  time = sample.time_in(row, state, from, to)
-  first = sample.edges(from, to).first_where(edge => sample.state_at(row, edge) == state) else from
-  is_unbroken = sample.time_in(row, state, first, first + time) == time
-  times = if is_unbroken { "{first}..{first + time}" } else { "{from}..{to}" }
-  name = if state is some(known) { sample.states[known].name[..] } else { "(unknown)" }
-  Band { tip: "{name} for {time} µs in {times} µs", fill, time }
-}
-
-fn model_bands(
-  sample: model.Sample,
-  keys: [(Text, Text)],
-  row: Int,
-  from: Int,
-  to: Int,
-) -> List<Band> {
-  var bands: List<Band> = [model_band(sample, row, none, "url(#unknown)", from, to)]
-  for at, state in sample.shallowest_first() {
-    bands.push(model_band(sample, row, state, keys[at].1, from, to))
-  }
-
-  bands.filter(band => band.time > 0)
-}
-
 test "a strip shows every microsecond in its place, in the legend's shade for its state" (
   draft: Draft,
   window: [Edge; 2],
@@ -598,7 +560,7 @@ test "a strip shows every microsecond in its place, in the legend's shade for it
       // States are only stacked if their spans are too brief to draw side by side.
       expect stack.size == 1 or right - left <= if right == 1000 { 3 } else { 2 }
 
-      expected = model_bands(sample, keys, row, from, to)
+      expected = picture_model.bands(sample, keys, row, from, to)
       expect stack.size == expected.size
       var top = 0
       for at, band in stack {
@@ -634,9 +596,9 @@ test "a span shorter than a column's time never fills a column, and is in one st
   for duration in [1000, 1001, 1500, 1999, 2000, 2001, 8000, 10_007, 999_999] {
     head = opening.map(eighths => max(eighths * duration / 8000, 1))
     tail = closing.map(eighths => max(eighths * duration / 8000, 1))
-    var text = "", now = 0, brief = List<(Int, Int, Sample)>()
+    var text = "", now = 0, brief = List<(Int, Int, SmallState)>()
     for at, length in head + [duration - head.sum() - tail.sum()] + tail {
-      state = Sample.all[at % 3]
+      state = SmallState.all[at % 3]
       text.add("{now} soc {state.name}\n")
       if length * 1000 < duration { brief.push((now, now + length, state)) }
       now += length
@@ -654,103 +616,9 @@ test "a span shorter than a column's time never fills a column, and is in one st
   }
 }
 
-// `is_striped` has an item for each of its columns.
-data Warning { left: Int, width: Int, tip: Text, is_striped: List<Bool> }
-
-// Whether some violations take at least half of a column's time. In thousandths of a microsecond,
-// a column lasts the window's duration.
-fn take_half(sample: model.Sample, found: [(Int, Int)], column: Int) -> Bool {
-  duration = sample.to - sample.from
-  start = sample.from * 1000 + column * duration
-  taken =
-    found.sum(((from, to)) => max(min(to * 1000, start + duration) - max(from * 1000, start), 0))
-  2 * taken >= duration
-}
-
-// Colors each violation's columns, at least two of them, and makes a warning of each colored run.
-fn model_warnings(sample: model.Sample, child: Int) -> List<Warning> {
-  parent = sample.domains[child].parent else return []
-  found = sample.violations_inside(child)
-  var is_colored = List.filled(1002, false)
-  for (from, to) in found {
-    is_colored[place(sample, from)..max(place(sample, to), place(sample, from) + 2)].fill(true)
-  }
-
-  var warnings = List<Warning>(), left = 0
-  for run in is_colored.chunks_by(colored => colored) {
-    if run[0] {
-      inside = found.filter(((from, _)) => left <= place(sample, from) < left + run.size)
-      total = inside.sum(((from, to)) => to - from)
-      count = if inside.size == 1 {
-        "1 violation"
-      } else {
-        "{inside.size} violations for {total} µs"
-      }
-
-      names = "{sample.domains[parent].name} asleep, {sample.domains[child].name} active"
-      tip = "{count} in {inside[0].0}..{inside[inside.size - 1].1} µs: {names}"
-      is_striped =
-        List.filled_by(run.size, at => inside.size == 1 or take_half(sample, inside, left + at))
-      warnings.push(Warning { left, width: run.size, tip, is_striped })
-    }
-
-    left += run.size
-  }
-
-  warnings
-}
-
-fn Warning.rect(self, y: Int, height: Int, fill: Str, text: Str) -> Shape {
-  Shape { element: "rect", x: @left, y, width: @width, height, fill, text }
-}
-
-fn Warning.stripes(self) -> List<Shape> {
-  var rects = List<Shape>(), x = @left
-  for run in @is_striped.chunks_by(striped => striped) {
-    if run[0] {
-      rects.push(Shape { ..@rect(0, 28, "url(#stripes)", ""), x, width: run.size })
-    }
-
-    x += run.size
-  }
-
-  rects
-}
-
-fn Warning.triangle(self, tip_y: Int, base_y: Int) -> Shape {
-  x = @left + @width / 2
-  points: List<(Int, Int)> = [(x, tip_y), (x + 6, base_y), (x - 6, base_y)]
-  Shape {
-    element: "polygon",
-    x: x - 6,
-    y: min(tip_y, base_y),
-    width: 12,
-    height: 10,
-    fill: "#f03214",
-    points,
-    text: @tip,
-  }
-}
-
-fn expect_warnings(sample: model.Sample) {
+fn expect_warnings(sample: Sample) {
   for position, group in drawing_of(sample).rows {
-    row = sample.shown()[position]
-    var expected =
-      model_warnings(sample, row).map(warning => warning.rect(-6, 6, "#f48f8a", warning.tip))
-    if sample.domains[row].parent is some(parent) and not sample.is_shown(parent) {
-      thin = model_warnings(sample, row).filter(warning => warning.width < 6)
-      expected.append(thin.map(warning => warning.triangle(0, -10)))
-    }
-
-    for child, domain in sample.domains {
-      if domain.parent != row { continue }
-      for warning in model_warnings(sample, child) {
-        expected.append(warning.stripes())
-        expected.push(warning.rect(28, 6, "#f03214", warning.tip))
-        if warning.width < 6 { expected.push(warning.triangle(28, 38)) }
-      }
-    }
-
+    expected = picture_model.warnings(sample, sample.shown()[position])
     expect group.shapes.count(shape => is_warning(shape)) == expected.size
     expect group.shapes.last_items(expected.size) == expected
   }
@@ -802,7 +670,7 @@ test "a shared mark is striped just where its violations take half of a column's
       time += length
     }
 
-    expect_warnings(model.Sample {
+    expect_warnings(Sample {
       domains: [
         model.Domain { name: "soc", parent: none, level: 0 },
         model.Domain { name: "cpu", parent: 0, level: 1 },
