@@ -251,10 +251,14 @@ fn each_part(draft: Draft, only: u8) -> Sample {
   if each(false, true) { sample_of(draft).with_only(only) } else { sample_of(draft) }
 }
 
-// And one that calls this runs each of those with the whole trace, and with a window of it.
-fn each_view(draft: Draft, window: [Edge; 2], only: u8) -> Sample {
-  sample = each_part(draft, only)
+// One that calls this runs with the whole trace, and again with a window of it.
+fn each_window(sample: Sample, window: [Edge; 2]) -> Sample {
   if each(false, true) { sample.zoomed(window) } else { sample }
+}
+
+// And one that calls this runs in all four of those ways.
+fn each_view(draft: Draft, window: [Edge; 2], only: u8) -> Sample {
+  each_window(each_part(draft, only), window)
 }
 
 fn drawing_of(sample: Sample) -> Drawing {
@@ -587,6 +591,13 @@ test "a strip shows every microsecond in its place, in the legend's shade for it
 type Eighths = Int where 0 <= it <= 24
 type Burst = List<Eighths> where it.size <= 12
 
+// A burst at each end of `duration`, and one long span between them.
+fn span_lengths(opening: Burst, closing: Burst, duration: Int) -> List<Int> {
+  head = opening.map(eighths => max(eighths * duration / 8000, 1))
+  tail = closing.map(eighths => max(eighths * duration / 8000, 1))
+  head + [duration - head.sum() - tail.sum()] + tail
+}
+
 // The spans are around a column's time long, and at both ends of the strip. In most of these
 // durations, a column isn't a whole number of microseconds.
 test "a span shorter than a column's time never fills a column, and is in one stack" (
@@ -594,10 +605,8 @@ test "a span shorter than a column's time never fills a column, and is in one st
   closing: Burst,
 ) {
   for duration in [1000, 1001, 1500, 1999, 2000, 2001, 8000, 10_007, 999_999] {
-    head = opening.map(eighths => max(eighths * duration / 8000, 1))
-    tail = closing.map(eighths => max(eighths * duration / 8000, 1))
     var text = "", now = 0, brief = List<(Int, Int, SmallState)>()
-    for at, length in head + [duration - head.sum() - tail.sum()] + tail {
+    for at, length in span_lengths(opening, closing, duration) {
       state = SmallState.all[at % 3]
       text.add("{now} soc {state.name}\n")
       if length * 1000 < duration { brief.push((now, now + length, state)) }
@@ -636,7 +645,7 @@ test "one triangle points out each thin mark, whichever domains are shown" (
   draft: Draft,
   window: [Edge; 2],
 ) {
-  all = if each(false, true) { sample_of(draft).zoomed(window) } else { sample_of(draft) }
+  all = each_window(sample_of(draft), window)
   for top in 0..all.domains.size {
     shapes = drawing_of(all.with_only(top)).rows.flat_map(row => copy row.shapes)
     thin = shapes.filter(shape => shape.fill == "#f48f8a" and shape.width < 6)
@@ -662,10 +671,8 @@ test "a shared mark is striped just where its violations take half of a column's
   closing: Burst,
 ) {
   for duration in [600, 999, 1000, 1001, 1500, 2000, 8000, 10_007, 999_999] {
-    head = opening.map(eighths => max(eighths * duration / 8000, 1))
-    tail = closing.map(eighths => max(eighths * duration / 8000, 1))
     var lines: List<model.Line> = [model.Line { time: 0, row: 0, state: 1 }], time = 7
-    for at, length in head + [duration - head.sum() - tail.sum()] + tail {
+    for at, length in span_lengths(opening, closing, duration) {
       lines.push(model.Line { time, row: 1, state: at % 2 })
       time += length
     }
@@ -698,7 +705,7 @@ test "an island's strips, shades, subtitle and axis are those of the whole chip'
   window: [Edge; 2],
   only: u8,
 ) {
-  sample = if each(false, true) { sample_of(draft).zoomed(window) } else { sample_of(draft) }
+  sample = each_window(sample_of(draft), window)
   alone = sample.with_only(only)
   (all, part) = (drawing_of(sample), drawing_of(alone))
   expect part.rows.map(row => strip_of(row)) == alone.shown().map(row => strip_of(all.rows[row]))
