@@ -35,11 +35,19 @@ with open("trace", "w") as trace:
         current[domain] = rng.choice(list(STATES))
         trace.write(f"{time} {domain} {current[domain]}\n")
 
-command = [os.environ["PROGRAM"], "chip", "trace", "--out", "out.svg"]
-report = subprocess.run(command, check=True, capture_output=True, text=True).stdout
-_, table, _, violations, *endings = [
-    [line.split() for line in part.splitlines()] for part in report.split("\n\n")
-]
+
+def run_program(*options):
+    """Returns the report, and leaves the picture in out.svg."""
+    command = [os.environ["PROGRAM"], "chip", "trace", "--out", "out.svg", *options]
+    return subprocess.check_output(command, text=True)
+
+
+def sections(report):
+    """Splits a report at its blank lines, and each line into words."""
+    return [[line.split() for line in part.splitlines()] for part in report.split("\n\n")]
+
+
+_, table, _, violations, *endings = sections(run_program())
 assert table[1:] == [
     [domain, *map(str, times.values()), str(time - START)] for domain, times in residency.items()
 ]
@@ -99,10 +107,7 @@ assert read_picture() == (residency, {domain: tally(found) for domain, found in 
 cut = next(start + 1 for start, end in runs["core"][10_000:] if end - start > 1)
 added = {domain: dict.fromkeys(STATES, 0) for domain in PARENTS}
 for option, left, right in ("--to", START, cut), ("--from", cut, time):
-    report = subprocess.check_output([*command, option, str(cut)], text=True)
-    _, table, _, violations, *_, outside = [
-        [line.split() for line in part.splitlines()] for part in report.split("\n\n")
-    ]
+    _, table, _, violations, *_, outside = sections(run_program(option, str(cut)))
     inside = {
         domain: [min(b, right) - max(a, left) for a, b in found if a < right and left < b]
         for domain, found in runs.items()
@@ -122,16 +127,12 @@ for option, left, right in ("--to", START, cut), ("--from", cut, time):
 assert added == residency
 
 # The last violation can be found among all the others.
-options = ["--around", "core", "--nth", str(len(runs["core"])), "--margin", "0us"]
-report = subprocess.check_output(command + options, text=True)
+report = run_program("--around", "core", "--nth", str(len(runs["core"])), "--margin", "0us")
 assert report.startswith("Residency in microseconds, from {} to {}, in".format(*runs["core"][-1]))
 
 # An island keeps its times and its violations, including those against its own parent.
 island = ["cpu", "core"]
-report = subprocess.check_output([*command, "--only", "cpu"], text=True)
-_, table, _, violations, *_ = [
-    [line.split() for line in part.splitlines()] for part in report.split("\n\n")
-]
+_, table, _, violations, *_ = sections(run_program("--only", "cpu"))
 assert table[1:] == [
     [domain, *map(str, residency[domain].values()), str(time - START)] for domain in island
 ]
@@ -144,5 +145,5 @@ assert read_picture() == (
 )
 
 # The second root has no pairs, but the first one's violations still rule out a bare all-clear.
-report = subprocess.check_output([*command, "--only", "<r&d>"], text=True)
+report = run_program("--only", "<r&d>")
 assert report.endswith("\n\nNo violations in the domains shown\n")
