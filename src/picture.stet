@@ -223,12 +223,11 @@ fn Picture.block(self, history: Timeline, block: Block) -> List<Html> {
 // An active child has pale bars above its strip. If its parent isn't shown, it has the triangles
 // too.
 fn Picture.warnings_on_child(self, child: Size) -> List<Html> {
-  bars = @marks[child].map(mark => mark.bar)
-  var parts = bars.map(bar => @bar(bar, child, top: -bar_height, color: palette.warning_tint))
+  var parts = @marks[child].map(mark => @bar(mark.bar, child, -bar_height, palette.warning_tint))
   if @recorded.chip.domains[child].parent is some(parent) and not @shown.has(parent) {
-    for bar in bars {
-      if is_thin(bar) {
-        parts.push(@triangle(bar, child, tip: 0, base: -triangle_height))
+    for mark in @marks[child] {
+      if is_thin(mark.bar) {
+        parts.push(@triangle(mark.bar, child, tip: 0, base: -triangle_height))
       }
     }
   }
@@ -242,7 +241,7 @@ fn Picture.warnings_on_parent(self, child: Size) -> List<Html> {
   var parts = List<Html>()
   for mark in @marks[child] {
     for columns in mark.stripes { parts.push(stripes(columns)) }
-    parts.push(@bar(mark.bar, child, top: strip_height, color: palette.warning))
+    parts.push(@bar(mark.bar, child, strip_height, palette.warning))
     if is_thin(mark.bar) {
       parts.push(
         @triangle(mark.bar, child, tip: strip_height, base: strip_height + triangle_height)

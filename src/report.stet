@@ -226,17 +226,17 @@ table all_clear(hidden_clear: Bool, shown_clear: Bool, is_whole: Bool) -> Str {
   false | false | _     => "No violations in the domains shown, in the time that could be checked\n"
 }
 
-fn violations_section(rows: [List<Text>]) -> Text {
-  headings: List<Text> = ["parent", "child", "count", "total", "first", "longest"]
+fn violations_section(take rows: List<List<Text>>) -> Text {
+  rows.insert(0, ["parent", "child", "count", "total", "first", "longest"])
   "Violations, where a parent slept while its child was active\n\n"
-    + format_table([headings] + rows, name_columns: 2)
+    + format_table(rows, name_columns: 2)
 }
 
-fn unchecked_section(rows: [List<Text>]) -> Text {
+fn unchecked_section(take rows: List<List<Text>>) -> Text {
   if rows.is_empty() { return "" }
-  headings: List<Text> = ["parent", "child", "total"]
+  rows.insert(0, ["parent", "child", "total"])
   "\nUnchecked, where an unknown state could hide a violation\n\n"
-    + format_table([headings] + rows, name_columns: 2)
+    + format_table(rows, name_columns: 2)
 }
 
 fn endings_section(endings: [Text]) -> Text {
