@@ -30,44 +30,61 @@ None.
     alone.
 
 ## Other rules
+
+### The inputs
 - Changes at one timestamp take effect together. A domain's last one holds, and a state that lasts
   no time is neither drawn nor a violation, though it counts for how the trace ends.
-- An interval `A..B` includes A but not B. One violation runs on through a change from one sleep
-  state to another, or from one active state to another.
 - Timestamps and depths are from 0 to 2^63 - 1.
 - A trace is refused if its time goes backward, it covers no time, it goes on after `end`, or it
   names a domain or a state that the chip lacks. Refused input leaves the picture's file untouched.
-- In either file, a carriage return in the middle of a line is refused, even in a comment. One at
-  either end of a trace's line is ignored.
-- A chip needs a domain, but no sleep state and no nesting. It may have several roots. Siblings keep
-  the file's order.
+- A line has to be UTF-8 outside its comment. A carriage return in its middle is refused, even in a
+  comment. One at either end of a trace's line is ignored.
 - Domains are indented with spaces and tabs only, and a tab never matches any number of spaces.
-- A name is case-sensitive and printable, and can't be listed twice. Any domain may use any state.
-- States are listed from the shallowest to the deepest, and those of equal depth share a shade.
-  Shades are spaced by the order of the chip's depths, and not by their size.
-- The `(unknown)` column and the legend's key for it appear only if a domain that's shown has such
-  time in the window.
-- The legend's two keys for violations appear together, if a domain that's shown has a violation in
-  the window.
-- With `--only`, a violation against DOMAIN's own parent has no stripes and no red bar, since they
-  belong to the parent's strip, which isn't drawn.
-- The picture's axis counts from the trace's start. Tooltips and the report use its own timestamps.
-- A stack stands for at least a column's time. It takes what it lacks from the span after it, or at
-  the trace's end from the one before, and that span's tooltips then give its parts. A span shorter
-  than a column's time is never divided.
-- Unknown time counts as one of a stack's states.
-- Stripes stay within their mark's bars, which end at the last whole column. So the column in which a
-  mark's last violation ends may have no stripes, even if that takes most of its time.
-- The picture grows to fit its names, however long they are.
-- A malformed option is refused before any file is read. A window is only compared with the chip and
-  the trace once both have been read, so a mistake in either exits with 1 even if the window is wrong.
-  If `--only` and the window are both wrong, the message is about `--only`.
+- A name is case-sensitive and printable, and can't begin with `[` or be listed twice. A state can't be
+  called `(unknown)` or `(total)`. Any domain may use any state.
+
+### The command line
+- A malformed option is refused before any file is read. A mistake in either file exits with 1 even if
+  the window or `--only` is wrong. If both of those are wrong, the message is about `--only`.
 - A TIME or a LENGTH may have any number of digits. One that's too large for any trace is outside
   this one, and as a margin it reaches both ends.
-- A violation that begins or ends exactly at a window's edge gets no `<` or `>` there, and nor does
-  one that lasts until the trace's end.
+- `--around` may name a domain that `--only` doesn't show.
+- `--out` is refused if it names one of the inputs, but not if it's where the report goes. So
+  `--out /dev/stdout` prints the report after the SVG, which spoils it, and `--out x > x` loses the
+  report.
+
+### The report
+- Siblings keep the file's order, and pairs are listed in their children's order. States are listed
+  from the shallowest to the deepest.
+- The `(unknown)` column, and the legend's key for it, appear only if a domain that's shown has such
+  time in the window.
+- One violation runs on through a change from one sleep state to another, or from one active state to
+  another.
+- The longest violation goes by its time inside the window, and the earliest wins a tie. One that
+  begins or ends exactly at a window's edge, or the trace's end, gets no `<` or `>` there.
 - How the trace ends lasts no time, so `--around` and `Violations outside this window` don't count it.
-- In the picture, a span or a violation that crosses the window's edge is as long as its part inside.
+- For the same reason, an unknown state at the very last timestamp doesn't change the report. A trace
+  whose last line puts a parent to sleep over a child that was never mentioned, or wakes a child of an
+  unknown parent, can still get a bare `No violations`, though a hang could hide there.
+
+### The picture
+- Shades are spaced by the order of the chip's depths, and not by their size. States of equal depth
+  share a shade. Up to 100 sleep depths each get their own, and beyond 128, two may share one.
+- A stack stands for at least a column's time, and is at most two pixels wide, or three at the strip's
+  end. It takes the time that it lacks from the span after it, or at the end from the one before, and
+  that span's tooltips then give its parts. A span shorter than a column's time is never divided.
+- A strip is 28 pixels tall. Each state is sure of 3 in a stack of up to four states, 2 in one of five
+  or six, and 1 in a larger one, as far as they go. The rest are shared out by time. Unknown time
+  counts as one of the states.
+- A span or a violation that crosses the window's edge is as long as its part inside, in tooltips too.
+- Tooltips use the trace's own timestamps. A state that comes once in a stack gives its own start and
+  end, and one that comes again gives the stack's.
+- A mark, and the window's part of the bar above the axis, are widened to two columns if they're
+  narrower. Two children's marks can cover each other on their parent.
+- Stripes stay within their mark's bars, which end at the last whole column. So the column in which a
+  mark's last violation ends may have no stripes, even if that takes most of its time.
+- The legend's two keys for violations appear together, if a domain that's shown has a violation in
+  the window.
 - An axis label is a whole number of µs, ms or s. A smaller window has fewer ticks if its labels are
   long.
-- `--out` is refused if it names one of the inputs.
+- The picture grows to fit its names, however long they are.

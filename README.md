@@ -1,8 +1,14 @@
 # Power domain residency picture
 
-Reads a tree of nested power domains and a trace of their state changes. It prints how long each
-domain spent in every state, and saves an SVG with a strip for each domain, darker where it sleeps
-more deeply. Wherever a parent sleeps while its child is active, that's a *violation*, marked in red.
+This command is for a firmware engineer who is chasing a battery drain on a chip whose power domains
+are nested, with islands inside islands. She gives it the tree of domains and a trace of their state
+changes. It prints how long each domain spent in every state, and saves an SVG with a strip for each
+domain, which is darker where the domain sleeps more deeply. Wherever a parent sleeps while its child
+is active, that's a *violation*, which the report lists and the picture marks in red.
+
+## Running it
+
+From the project's folder, build the command and run it on the example, which is a smart watch:
 
     stet build
     tmp/main example/watch.chip example/watch.trace --out tmp/watch.svg
@@ -27,18 +33,13 @@ radio    phy        1  37000  18000..55000  18000..55000
 sensors  accel      1     20  85000..85020  85000..85020
 ```
 
-It exits with 0 once it has reported, with or without violations; 1 for a mistake in an input; 2 for
-a wrong command line, a window or a domain that the inputs don't have, or a file that can't be read;
-and 3 if the output can't be written. If the report goes to a pipe that's closed early, it ends
-quietly with 141.
-
-Don't send the picture and the report to one place. It isn't refused, but `--out /dev/stdout` prints
-the report after the SVG, which spoils it, and `--out x > x` loses the report.
+The report shows the drain: the phy ran for 37 ms after its radio was turned off. Open tmp/watch.svg
+in a browser to see where that falls in the trace.
 
 ## The inputs
 
-The chip file gives each state's depth, where zero means active, and nests the domains by indenting
-them. A chip with no state at depth 0 is refused, since no trace of it could have a violation.
+The chip file gives each state's sleep depth, where zero means active, and nests the domains by
+indenting them. It needs at least one domain and one state at depth 0, and it may have several roots.
 
     [states]
     run 0
@@ -56,15 +57,18 @@ It ends at its last timestamp, which may be on a line `TIME end`:
     30  soc off
     100 end
 
-Names are single words that don't begin with `[`, and a state can't be called `(unknown)` or
-`(total)`. `#` starts a comment, and lines end with LF or CR LF. A domain's time before its first
-line is reported as `(unknown)`, and is never part of a violation.
+In both files, names are single words, `#` starts a comment, and lines end with LF or CR LF. Both
+files are always read in full, and a mistake anywhere in them is refused.
 
-## What a trace can't show
+## Reading the report
 
-A domain is only compared with its own parent. A microsecond is *unchecked* when either of the two
-is unknown, unless the parent is known to be active or the child is known to be asleep. Pairs with
-such time are listed after the violations, in the children's tree order:
+After the residencies, the report has a line for each pair of a parent and its child that has
+violations. A domain is only compared with its own parent. An interval `A..B` includes A but not B.
+
+A domain's time before its first line is reported as `(unknown)`, and is never part of a violation.
+It could hide one, though. A microsecond is *unchecked* when either domain of a pair is unknown,
+unless the parent is known to be active or the child is known to be asleep. Pairs with such time are
+listed after the violations:
 
 ```
 No violations in the time that could be checked
@@ -76,29 +80,19 @@ soc     cpu       40
 ```
 
 Last comes a line such as `The trace ends with soc asleep and cpu active` for each pair that's left
-so once all the lines have taken effect, with or without `end`. That's how a capture looks when the
-violation hangs the chip. The report only says a bare `No violations` if it has nothing to list.
+so once all the lines have taken effect. That's how a capture looks when the violation hangs the chip.
+The report only says a bare `No violations` if it has nothing to list.
 
-An unknown state at the very last timestamp doesn't change the report, since it lasts no time. So a
-trace whose last line puts a parent to sleep over a child that was never mentioned, or wakes a child
-of an unknown parent, can still get a bare `No violations`, though a hang could hide there.
+## Reading the picture
 
-## The picture
+Time runs across each strip, which is 1,000 columns wide. Where spans are too brief to draw side by
+side, their states are stacked. Brief states get a few pixels so that they don't vanish, which makes
+them look larger than they were. In a browser, hover over a span or a bar for its exact times.
 
-A violation puts red stripes and a red bar on the parent, and a paler bar on the child. A triangle
-points out a very thin one.
-
-A child's violations that would touch share one mark, whose tooltips give their count and their total
-time, as in `599 violations for 599 µs in 1000000..599000001 µs: soc asleep, cpu active`. Its bars
-cover them all, but it's only striped in the columns where they take at least half of the time. A
-column is exactly a thousandth of the window.
-
-A strip is 1,000 columns wide and 28 pixels tall. Where spans are too brief to draw side by side,
-their states are stacked, and a span that's shorter than a column's time is stacked with the time
-around it. Each state is sure of 3 pixels in a stack of up to four states, 2 in one of five or six,
-and 1 in a larger one, as far as they go. The rest are shared out by time. So brief states still look
-larger than they were: in a browser, hover over a span or a bar for its exact times. A state that
-comes once in a stack gives its own start and end, and one that comes again gives the stack's.
+A violation's *mark* is red stripes and a red bar on the parent, and a paler bar on the child. A
+triangle points out a very thin one. A child's violations that would touch share one mark, whose
+tooltips give their count and their total time. Its bars cover them all, but it's only striped in the
+columns where they take at least half of the time.
 
 ## Zooming in
 
@@ -111,9 +105,7 @@ To report and draw just a window of the trace, add one of these:
 
 A window includes its start but not its end, and `--from` and `--to` default to the trace's. A length
 ends in `us`, `ms` or `s`, and has to come to whole microseconds. Without `--margin`, a violation is
-widened on each side by its own length, and it's never widened past the trace's ends. The whole trace
-is still read, and a mistake anywhere in it is refused. A window that's the whole trace changes
-nothing.
+widened on each side by its own length, and it's never widened past the trace's ends.
 
 The report then counts only the window's time. For the example, `--from +50ms --to +0.06s` ends:
 
@@ -125,18 +117,19 @@ Violations outside this window: 1
 ```
 
 A violation that crosses an edge is cut there, with `<` if it began earlier and `>` if it goes on.
-The longest goes by its time inside the window, and the earliest wins a tie. The last line counts the
-violations, of all shown pairs, that have no time in the window. How the trace ends is only given if
-the window reaches that end, and a bare `No violations` becomes `No violations in this window`.
+The last line counts the shown pairs' violations that have no time in the window. How the trace ends
+is only given if the window reaches that end, and a bare `No violations` becomes
+`No violations in this window`.
 
-In the picture, the window fills the strips, and tooltips give only time inside it. The axis still
-counts from the trace's start, so the label `84990 µs` is `+84990us` for the next zoom. A thin bar
-above the axis stands for the whole trace, with the window's part picked out.
+In the picture, the window fills the strips. The axis still counts from the trace's start, so the
+label `84990 µs` is `+84990us` for the next zoom. A thin bar above the axis stands for the whole
+trace, with the window's part picked out.
 
 ## Showing one island
 
 `--only DOMAIN` reports and draws just that domain and all that's nested in it, indented from there.
-For the example, `--only radio` gives:
+Every state keeps its column and its shade, and the trace starts and ends where it did. It goes with
+any window. For the example, `--only radio` gives:
 
 ```
 Residency in microseconds, from 0 to 100000
@@ -152,111 +145,65 @@ radio   phy        1  37000  18000..55000  18000..55000
 ```
 
 All that follows the residencies is about the pairs whose child is shown. That includes DOMAIN against
-its own parent, whose violations are pale bars above DOMAIN's strip. A red triangle points down at a
-very thin one. Every state keeps its column and its shade, and the trace starts and ends where it did.
-Both files are still read in full, and a mistake anywhere in them is refused. It goes with any window,
-and `--around` may name a domain that isn't shown.
+its own parent, whose violations are just pale bars above DOMAIN's strip, with a red triangle over a
+very thin one.
 
 A line that begins `No violations` still speaks for the whole chip, unless it says otherwise. If a
-hidden pair has a violation, unchecked time or such an ending in the window, as with `--only cpu` in
-the example, it's one of these:
+hidden pair has anything to list in the window, as with `--only cpu` in the example, it's one of these:
 
     No violations in the domains shown
     No violations in the domains shown, in this window
     No violations in the domains shown, in the time that could be checked
 
+## Exit codes
+
+| Code | Meaning |
+|-|-|
+| 0 | It saved the picture and printed the report, with or without violations. |
+| 1 | An input has a mistake. |
+| 2 | The command line is wrong, the inputs have no such window or domain, or a file can't be read. |
+| 3 | The picture or the report can't be written. |
+| 141 | The report went to a pipe that was closed early. There's no message. |
+
+[NOTES.md](NOTES.md) has the rules that always hold, and the rarer cases.
+
 ## What's proved, and what's tested
 
-Proved, about the inputs:
-- A trace's line is accepted exactly when it's blank, or has a valid time and the chip's names, keeps
-  time in order and doesn't follow `end`. It also has to be UTF-8 outside its comment, with no
-  carriage return in its middle. An accepted line is recorded just as it's written.
-- A trace runs from its first timestamp to its last. Once its lines are accepted, it's refused only
-  if that's no time at all.
-- A chip's domains are in tree order: each comes after its parent, with only that parent's other
-  descendants between them. Its states are in order of depth, and no two domains, or two states,
-  share a name. No name begins with `[`, and no state is called `(unknown)` or `(total)`. At least
-  one state is at depth 0.
-- No picture is saved and no report is printed unless both files were read to their ends and
-  accepted. A run only succeeds if the picture and the report were both written.
+These things are proved for every input, in the whole trace or in any window:
 
-Proved, about choosing what to show:
-- `--from` and `--to` choose the window between their times. It's accepted exactly when it's in the
-  trace, and isn't empty or backward.
-- The time that `--around` picks is all in violation, by the domain that it names. It's widened by
-  just the margin, or its own length, as far as the trace's ends. That it finds the Nth violation
-  whenever there is one, and takes all of it, is only tested.
-- The island found for `--only` is exactly that domain and all that's nested in it, however deeply.
-  One is found exactly when the chip has that name. If it's the chip's only root, the island is the
-  whole chip.
+- **The inputs.** A trace's line is accepted exactly when it's valid, and is recorded just as it's
+  written. A chip that's accepted has an active state, and its domains are in tree order. No picture
+  is saved and no report is printed unless both files were read to their ends and accepted.
+- **The residencies.** A domain's time in a state is the number of microseconds that its lines put it
+  there, and its times add up to exactly the window's duration.
+- **The violations.** Those that are found are exactly the moments when a child is at depth zero and
+  its parent is deeper. A pair's unchecked time, and how it ends, are also found exactly.
+- **The all-clear.** What follows the residencies begins `No violations` exactly when no shown pair has
+  a violation, and then says `in the domains shown` if a hidden pair has one. A bare `No violations`
+  means that no pair would have one whatever states filled the unknown time, and that the trace doesn't
+  end with a parent asleep over an active child.
+- **What's chosen.** The window for `--from` and `--to` is the one between their times. The time that
+  `--around` widens is all in violation. An island is exactly a domain and all that's nested in it.
+- **The picture's arithmetic.** A deeper state's shade is never lighter than a shallower one's, which
+  rests on a table that's checked when the program is built. A strip's spans and stacks fill it with no
+  gap or overlap, each at the place for its time. A child's marks are at least two columns wide, cover
+  all of its violations, and account for their number and their time.
 
-Proved, about the numbers, in the whole trace or any window:
-- At every microsecond, a domain is given the state on its last line at or before that time, or
-  `(unknown)` if there's no such line.
-- A domain's residency in a state is the number of microseconds that its lines put it there. Its
-  times, with any `(unknown)`, add up to exactly the window's duration.
-- The violations found are exactly the window's moments when the lines put a child at depth zero and
-  its parent at a depth above zero.
-- A pair's unchecked time is exactly the number of the window's microseconds that are unchecked as
-  defined above, and none of them is part of a violation.
-- The residencies, the time in violation and the unchecked time of two adjoining windows add up to
-  those of the two joined.
-- A pair is found to end with the parent asleep and the child active exactly when their last lines
-  leave them so and the window reaches the trace's end.
+The proofs stop short of the command line, the files and most of what's printed, and they say nothing
+about a run that crashes. These things are only tested:
 
-Proved, about the all-clear. A pair is *clear* if the window gives it no violation, no unchecked time
-and no such ending:
-- A line that begins `No violations` is never printed if a shown pair has a violation in the window.
-  If a hidden pair has one, the line says `in the domains shown`.
-- The report says a bare `No violations` exactly when it covers the whole trace and every pair, shown
-  or not, is clear. Then there would be no violation, whatever states filled the unknown time.
-- It says `No violations in the domains shown` exactly when it covers the whole trace and the shown
-  pairs are clear, but another pair isn't.
-- It says `No violations in this window` exactly when it covers a smaller window and every pair is
-  clear, and `No violations in the domains shown, in this window` if just the shown pairs are. If
-  nothing follows either line, the shown pairs have no violation in the rest of the trace either,
-  though they may have unchecked time or such an ending there.
-- It says `in the time that could be checked` exactly when the shown pairs have no violation but
-  aren't all clear. That line says `in the domains shown` exactly when a hidden pair isn't clear.
+- The options and the chip file are read correctly, every line of the trace is passed on, and each
+  refusal has the right message and exit code.
+- `--around` finds the Nth violation and takes all of it, and the report and the picture use the window
+  and the island that were chosen.
+- The report prints what was found, with each pair's count, total, first and longest violation, and
+  with the number that are outside the window.
+- The SVG shows what was worked out. That includes the states in each stack, the columns that are
+  striped, the triangles, the tooltips, the axis and the legend.
 
-Proved, about what's worked out for the picture:
-- The shade chosen for a deeper state is no lighter, in red, green or blue, than a shallower one's.
-  This rests on a table of shades that's checked when the program is built. That different depths
-  get different shades is only tested, for up to 100 sleep depths. Beyond 128, two may share one.
-- A strip is divided into blocks, each a span or a stack, with no gap or overlap in pixels or in time.
-  Each begins and ends at the pixel for its time. A stack is at most two pixels wide, or three at the
-  strip's end.
-- Each block stands for at least a column's time. A shorter span is all in one stack, and so never
-  fills a column alone.
-- The heights in a stack add up to 28 pixels. Each state gets at least 3 if there are up to four, 2
-  if there are up to six, and 1 if there are up to 28. If there are up to 12, each gets at least its
-  time's share of 16 pixels. That all the rest goes by time is only tested.
-- A child's marks cover all of its violations, each with at least two columns. They cover no other
-  column, except to widen a violation to two. They don't touch each other, their counts add up to the
-  number of its violations, and their times to its time in violation. Which of a mark's columns are
-  striped is only tested. Two children's marks can still cover each other on their parent.
-- The thin bar above the axis picks out just the window's part of the trace, widened to two pixels if
-  it's narrower. That part never sticks out of the bar.
+The tests generate chips, traces, windows and islands, and compare the report and the SVG's shapes with
+slow models. No test renders the picture. Other tests make the disk fail, and a script runs a million
+changes through the built program.
 
-The proofs stop short of the command line and the files. These are only tested:
-- Reading the options, passing each one on, and refusing those that don't go together.
-- Stopping, with no picture and no report, for a window or a domain that the inputs don't have.
-- Reading the chip file's names, depths and indentation, and refusing its mistakes.
-- Splitting the trace file into lines and passing each one on, the messages and the exit codes.
-- That the report and the picture use the window and the island that were chosen, and that a shown
-  domain has the same times and violations in them as without `--only`.
-- Printing the tables and the lines on how the trace ends, including each pair's count, total, first
-  and longest violation, the `<` and `>`, and the number of violations outside the window.
-- All that's written into the SVG: the rows, blocks, shades and marks, which states are in a stack
-  and for how long, the tooltips, the axis, the subtitle, the bar, the legend and the picture's size.
-
-The tests generate chips of up to eight domains and eight states, with one root or several, their
-islands, and windows of their traces. They compare the report with a model that looks at each
-microsecond, and read the SVG back to compare its shapes with a model too. They check that nothing
-is cut off and no label is covered, taking a character to be 0.6 of the font's size wide; no test
-renders the picture. The fixed styling is compared with src/golden/small.svg, and a script runs a
-million changes through the built program, whole, in windows and for an island. Other tests fill the
-disk, and make each call to it fail in turn.
-
-The proofs say nothing about a run that crashes. Overflow and indexes are checked at run time where
-they aren't proved.
+To check a change, run `stet prove --thorough` and then `stet test --thorough --scripts`. The rule for
+a violation is stated in src/rules.stet, and `stet prove --list-claims` lists all that's proved.
