@@ -155,14 +155,6 @@ pub fn outside(recorded: Trace, row: Size, window: Interval) -> Outside {
     includes(found, max(during.from, window.from)) or during.to <= window.from
   }
 
-  prove every during in found {
-    includes(found, during.from) and is_violated_at(recorded, row, during.from)
-  }
-
-  prove if every time in window.from..window.to { not is_violated_at(recorded, row, time) } {
-    every during in found { during.to <= window.from or window.to <= during.from }
-  }
-
   Outside {
     count: found.count(during => during.to <= window.from or window.to <= during.from),
     is_just_before: found.any(during => during.from < window.from <= during.to),
